@@ -1,0 +1,85 @@
+// A fixed circle of words that holds records in the order that they were logged.
+import ./record { Record, Symbol, ends_record, extends_count, gap_in, symbol_in }
+
+// This is what's left of two kilobytes after the rest of a ring's state.
+pub const word_count = 928
+
+// The other words are kept free, so that an event can be written and folded before anything is
+// overwritten. That takes at most three words for the event, two for a gap and one for a count.
+const capacity = word_count - 6
+
+pub type Tape {
+  words: [u16; word_count] = [0; word_count],
+  start: Size = 0,
+  pub readonly size: Size = 0,
+
+  // The oldest record's gap counts from start_time, and the gaps add up to end_time.
+  pub readonly start_time: u32 = 0,
+  pub readonly end_time: u32 = 0,
+} where start < word_count and size <= word_count
+
+fn slot(position: Size) -> Size {
+  require position < 2 * word_count
+  claim result == position % word_count
+
+  if position < word_count { position } else { position - word_count }
+}
+
+pub fn Tape.is_overfull(self) -> Bool { @size > capacity }
+
+pub fn Tape.push(edit self, record: Record) {
+  record.each_word(word => @push_word(word))
+  @end_time +%= record.gap
+}
+
+fn Tape.push_word(edit self, word: u16) {
+  require @size < word_count
+
+  @words[slot(@start + @size)] = word
+  @size += 1
+}
+
+// Removes the newest record, and returns it.
+pub fn Tape.pop(edit self) -> Record {
+  require @size > 0
+
+  var record = Record {}
+  loop {
+    @size -= 1
+    record.absorb(@words[slot(@start + @size)])
+    if @size == 0 or ends_record(@words[slot(@start + @size - 1)]) { break }
+  }
+
+  @end_time -%= record.gap
+  record
+}
+
+// Frees the oldest word. If that ends an event, returns the event, whose time is then start_time.
+// Freeing a word of a gap loses nothing, since it's added to start_time.
+pub fn Tape.drop_oldest(edit self) -> Symbol? {
+  while @size > 0 {
+    word = @words[@start]
+    @start = slot(@start + 1)
+    @size -= 1
+    @start_time +%= gap_in(word)
+
+    // A header goes all at once, since part of a count would be a wrong count.
+    if not extends_count(word) { return symbol_in(word) }
+  }
+
+  none
+}
+
+// Calls visit with each record and its time, oldest first.
+pub fn Tape.each_record(self, visit: fn(Record, u32)) {
+  var record = Record {}, time = @start_time
+  for offset in 0..@size {
+    word = @words[slot(@start + offset)]
+    record.absorb(word)
+    if ends_record(word) {
+      time +%= record.gap
+      visit(record, time)
+      record = Record {}
+    }
+  }
+}
