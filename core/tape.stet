@@ -18,6 +18,8 @@ pub type Tape {
   pub readonly end_time: u32 = 0,
 } where start < word_count and size <= word_count
 
+pub fn Tape.new() -> Tape { Tape {} }
+
 fn slot(position: Size) -> Size {
   require position < 2 * word_count
   claim result == position % word_count
