@@ -1,11 +1,14 @@
-// A two-kilobyte event log for an appliance, which overwrites its oldest records.
+// A two-kilobyte event log for an appliance, which overwrites its oldest records. It folds short
+// repeating sequences into counts.
 
 pub module
 
 part history
 
+import ./core/detector { Detector, repeats_to_start }
 import ./core/faults { Faults }
-import ./core/record { Record, Symbol }
+import ./core/folding
+import ./core/record { Record, Symbol, max_count }
 import ./core/tape { Tape }
 
 // Notes and faults are numbered separately, so note 5 has nothing to do with fault 5.
@@ -20,10 +23,13 @@ pub type Seconds = u32
 pub type Ring {
   tape: Tape,
   faults: Faults,
+  detector: Detector,
   pub readonly logged: Size,  // how many events have ever been logged
 }
 
-pub fn Ring.new() -> Ring { Ring { tape: Tape.new(), faults: Faults.new(), logged: 0 } }
+pub fn Ring.new() -> Ring {
+  Ring { tape: Tape.new(), faults: Faults.new(), detector: Detector.new(), logged: 0 }
+}
 
 // Adds an event. It can't fail, since the oldest records make way for it.
 pub fn Ring.log(edit self, event: Event, time: Seconds) {
@@ -38,7 +44,19 @@ pub fn Ring.log(edit self, event: Event, time: Seconds) {
 
   @tape.push(Record.event(symbol, time -% @tape.end_time))
   @logged += 1
+  @fold_if_repeating(symbol)
   while @tape.is_overfull() { _ = @tape.drop_oldest() }
+}
+
+fn Ring.fold_if_repeating(edit self, newest: Symbol) {
+  match @detector.observe(newest) {
+    :nothing => {}
+    :new_fold(period) => folding.start(edit @tape, period, repeats_to_start(period))
+    :another_repeat(period) => {
+      // Once a count is full, further repeats make a new fold.
+      if folding.extend(edit @tape, period) == max_count { @detector.restart(none) }
+    }
+  }
 }
 
 // Returns whether this fault has been logged since it was last cleared.

@@ -40,3 +40,80 @@ test "a fault is unresolved until it's cleared" {
   ring.log(:cleared(7), 3)
   expect not ring.is_unresolved(7)
 }
+
+// Logs a sequence over and over, with the same gap before each event.
+fn Ring.log_repeats(edit self, sequence: [Event], repeats: Size, gap: Seconds = 1) {
+  for _ in 0..repeats {
+    for event in sequence { @log(event, @tape.end_time +% gap) }
+  }
+}
+
+fn Ring.expanded(self) -> List<Event> {
+  var events = List<Event>()
+  for entry in @history().entries { entry.expand(event => events.push(event)) }
+  events
+}
+
+test "a repeating sequence becomes a count with its first and last times" {
+  sequence: List<Event> = [:note(1), :note(1), :note(2)]
+  gap = u32(each(0, 1, 31, 32, 600_000))
+  var ring = Ring.new()
+  ring.log(:note(9), 100)
+  ring.log_repeats(sequence, 1000, gap)
+  ring.log(:note(1), 7)
+  expect ring.history().entries == [
+    :single(:note(9), 100),
+    :folded(Fold { sequence, repeats: 1000, first_time: 100 + gap, last_time: 100 + 3000 * gap }),
+    :single(:note(1), 7),
+  ]
+}
+
+fn notes_from_bits(bits: Size, count: Size) -> List<Event> {
+  List.filled_by(count, index => Event.note(u8((bits >> index) & 1)))
+}
+
+test "every short sequence of two events folds, whatever was repeating before it" (
+  earlier_bits: u8,
+  earlier_count: u8,
+) {
+  earlier = notes_from_bits(earlier_bits, earlier_count % 9)
+  for period in 1..=8 {
+    for bits in 0..1 << period {
+      sequence = notes_from_bits(bits, period)
+      var ring = Ring.new()
+      ring.log_repeats(earlier, earlier_count / 16)
+      ring.log_repeats(sequence, 40)
+      expect ring.history().entries.any(entry => entry.event_count() > 40 * period - 24)
+      expect ring.expanded()
+        == List.filled(earlier_count / 16, earlier).join([]) + List.filled(40, sequence).join([])
+    }
+  }
+}
+
+test "a full count is followed by a new fold, and no repeat is lost" {
+  var ring = Ring.new()
+  ring.log_repeats([:note(1)], 12)
+
+  // This stands in for 67 million more.
+  last = ring.tape.pop()
+  header = ring.tape.pop()
+  ring.tape.push(Record { ..header, count: max_count - 1 })
+  ring.tape.push(last)
+  ring.logged = max_count
+
+  ring.log_repeats([:note(1)], 21)
+  expect ring.history().entries.map(entry => entry.event_count()) == [max_count + 1, 20]
+  expect ring.history().overwritten == 0
+}
+
+test "a fold that's overwritten loses its count first, and then its last repeat" {
+  var ring = Ring.new()
+  ring.log_repeats([:note(254), :note(255)], 500)
+
+  // The fold takes five words: two for its header, one for a long gap and two for its events.
+  ring.log_noise(922 - 5)
+  expect ring.history().overwritten == 0
+  ring.log_noise(1)
+  expect ring.history().overwritten == 998
+  expect ring.history().entries[..2] == [:single(:note(254), 999), :single(:note(255), 1000)]
+}

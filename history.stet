@@ -7,18 +7,67 @@ pub data History {
   overwritten: Size,     // how many events are gone
 }
 
-pub type Entry = single(event: Event, time: Seconds)
+pub type Entry = single(event: Event, time: Seconds) | folded(Fold)
 
-pub fn Ring.history(self) -> History {
-  var entries = List<Entry>()
-  @tape.each_record((record, time) => {
-    if record.symbol() is some(symbol) { entries.push(:single(event_of(symbol), time)) }
-  })
-
-  History { overwritten: @logged - entries.size, entries }
+// A sequence that came several times in a row.
+pub data Fold {
+  sequence: List<Event>,
+  repeats: Size,
+  first_time: Seconds,  // of the first event of the first repeat
+  last_time: Seconds,   // of the last event of the last repeat
 }
 
-fn event_of(symbol: Symbol) -> Event {
+pub fn Entry.event_count(self) -> Size {
+  match self {
+    :single(_, _) => 1
+    :folded(fold) => fold.repeats * fold.sequence.size
+  }
+}
+
+// Calls visit with each event that this entry stands for, in order. There may be many millions.
+pub fn Entry.expand(self, visit: fn(Event)) {
+  match self {
+    :single(event, _) => visit(event)
+    :folded(fold) => for _ in 0..fold.repeats {
+      for event in fold.sequence { visit(event) }
+    }
+  }
+}
+
+pub fn Ring.history(self) -> History {
+  entries = entries_on(@tape)
+  History { overwritten: @logged - entries.sum(entry => entry.event_count()), entries }
+}
+
+fn entries_on(tape: Tape) -> List<Entry> {
+  var records = List<Record>(), times = List<Seconds>()
+  tape.each_record((record, time) => {
+    records.push(record)
+    times.push(time)
+  })
+
+  var entries = List<Entry>(), at = 0
+  while at < records.size {
+    if records[at].period() is some(period) {
+      entries.push(:folded(Fold {
+        sequence: records[at + 1..at + 1 + period].map(event_of),
+        repeats: records[at].count + 1,
+        first_time: times[at],
+        last_time: times[at + period],
+      }))
+
+      at += 1 + period
+    } else {
+      entries.push(:single(event_of(records[at]), times[at]))
+      at += 1
+    }
+  }
+
+  entries
+}
+
+fn event_of(record: Record) -> Event {
+  symbol = record.symbol() else panic("a header is always followed by a whole repeat")
   match symbol.kind {
     :note => :note(symbol.code)
     :onset | :recurrence => :fault(symbol.code)
