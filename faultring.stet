@@ -1,10 +1,12 @@
 // A two-kilobyte event log for an appliance, which overwrites its oldest records. It folds short
-// repeating sequences into counts.
+// repeating sequences into counts, and carries the first record of each unresolved fault forward,
+// so that the original cause survives months of noise.
 
 pub module
 
 part history
 
+import ./core/carried { Carried }
 import ./core/detector { Detector, repeats_to_start }
 import ./core/faults { Faults }
 import ./core/folding
@@ -23,12 +25,19 @@ pub type Seconds = u32
 pub type Ring {
   tape: Tape,
   faults: Faults,
+  carried: Carried,
   detector: Detector,
   pub readonly logged: Size,  // how many events have ever been logged
 }
 
 pub fn Ring.new() -> Ring {
-  Ring { tape: Tape.new(), faults: Faults.new(), detector: Detector.new(), logged: 0 }
+  Ring {
+    tape: Tape.new(),
+    faults: Faults.new(),
+    carried: Carried.new(),
+    detector: Detector.new(),
+    logged: 0,
+  }
 }
 
 // Adds an event. It can't fail, since the oldest records make way for it.
@@ -38,6 +47,7 @@ pub fn Ring.log(edit self, event: Event, time: Seconds) {
     :fault(code) => Symbol { kind: if @faults.raise(code) { :onset } else { :recurrence }, code }
     :cleared(code) => {
       @faults.clear(code)
+      @carried.release(code)
       Symbol { kind: :cleared, code }
     }
   }
@@ -45,7 +55,7 @@ pub fn Ring.log(edit self, event: Event, time: Seconds) {
   @tape.push(Record.event(symbol, time -% @tape.end_time))
   @logged += 1
   @fold_if_repeating(symbol)
-  while @tape.is_overfull() { _ = @tape.drop_oldest() }
+  @overwrite_oldest()
 }
 
 fn Ring.fold_if_repeating(edit self, newest: Symbol) {
@@ -56,6 +66,18 @@ fn Ring.fold_if_repeating(edit self, newest: Symbol) {
       // Once a count is full, further repeats make a new fold.
       if folding.extend(edit @tape, period) == max_count { @detector.restart(none) }
     }
+  }
+}
+
+// A record leaves the tape whether or not it's carried, so every pass frees a word.
+fn Ring.overwrite_oldest(edit self) {
+  while @tape.is_overfull() {
+    Symbol { kind: :onset, code } = @tape.drop_oldest() else continue
+
+    // Asking whether the fault is unresolved now wouldn't do: it may have been cleared and come
+    // back.
+    was_cleared = @tape.has_event(Symbol { kind: :cleared, code })
+    if not was_cleared { @carried.offer(code, @tape.start_time) }
   }
 }
 

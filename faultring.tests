@@ -117,3 +117,68 @@ test "a fold that's overwritten loses its count first, and then its last repeat"
   expect ring.history().overwritten == 998
   expect ring.history().entries[..2] == [:single(:note(254), 999), :single(:note(255), 1000)]
 }
+
+fn Ring.carried_entries(self) -> List<Entry> {
+  @history().entries.filter(entry => entry is :carried(_, _))
+}
+
+test "a fault's first record is carried until the fault is cleared" {
+  var ring = Ring.new()
+  ring.log(:fault(24), 5000)
+  ring.log(:fault(15), 40)  // The clock was set back.
+  ring.log(:fault(24), 50)
+  ring.log_noise(5000)
+  expect ring.history().entries[..2] == [:carried(24, 5000), :carried(15, 40)]
+  expect ring.history().unresolved
+    == [Unresolved { code: 24, first_time: 5000 }, Unresolved { code: 15, first_time: 40 }]
+
+  ring.log(:cleared(24), 9000)
+  expect ring.carried_entries() == [:carried(15, 40)]
+}
+
+test "a fault that was cleared and came back is carried from when it came back" {
+  var ring = Ring.new()
+  ring.log_repeats([:fault(3), :cleared(3), :fault(3), :fault(3)], 1, gap: 10)
+  ring.log_noise(1000)
+  expect ring.carried_entries() == [:carried(3, 30)]
+}
+
+test "a first record in the middle of a fold is carried with its exact time" {
+  var ring = Ring.new()
+  ring.log_repeats([:cleared(1), :fault(1), :cleared(2), :fault(2), :note(0)], 1000, gap: 10)
+  expect ring.history().entries is [:folded(_)]
+  ring.log_noise(1000)
+  expect ring.carried_entries() == [:carried(1, 49_970), :carried(2, 49_990)]
+}
+
+fn ring_with_faults(count: Size) -> Ring {
+  var ring = Ring.new()
+  for code in 0..count { ring.log(:fault(u8(code)), u32(code)) }
+  ring
+}
+
+test "with every fault unresolved, the oldest 16 are carried and new events lose no room" {
+  var ring = ring_with_faults(256)
+  ring.log_noise(2000)
+  history = ring.history()
+  expect history.entries[..16] == List.filled_by(16, code => Entry.carried(u8(code), u32(code)))
+  expect history.entries.size == 16 + 922
+  expect history.unresolved.count(fault => fault.first_time is none) == 240
+}
+
+test "once a first record is lost, a later occurrence doesn't take its place" {
+  var ring = ring_with_faults(17)
+  ring.log_noise(1000)
+  ring.log_repeats([:cleared(0), :fault(16)], 1)
+  ring.log_noise(each(0, 1000))
+  expect ring.carried_entries().size == 15
+  expect ring.history().unresolved.last() == Unresolved { code: 16, first_time: none }
+}
+
+test "a slot can be used by the very record that its clearing pushes out" {
+  var ring = ring_with_faults(17)
+  ring.log_noise(921)
+  expect ring.history().entries[15..17] == [:carried(15, 15), :single(:fault(16), 16)]
+  ring.log_repeats([:cleared(4)], 1)
+  expect ring.history().entries[14..16] == [:carried(15, 15), :carried(16, 16)]
+}

@@ -3,11 +3,19 @@
 part of faultring
 
 pub data History {
-  entries: List<Entry>,  // in the order that they were logged, whatever their times say
-  overwritten: Size,     // how many events are gone
+  entries: List<Entry>,          // in the order that they were logged, whatever their times say
+  overwritten: Size,             // how many events are gone
+  unresolved: List<Unresolved>,  // in the order that they began, and then those with no time
 }
 
-pub type Entry = single(event: Event, time: Seconds) | folded(Fold)
+// The time is that of the fault's first record since it was last cleared. It's none if that record
+// was overwritten while the allowance was full.
+pub data Unresolved { code: u8, first_time: Seconds? }
+
+pub type Entry =
+  | carried(code: u8, time: Seconds)  // a fault's first record, which outlived those around it
+  | single(event: Event, time: Seconds)
+  | folded(Fold)
 
 // A sequence that came several times in a row.
 pub data Fold {
@@ -19,7 +27,7 @@ pub data Fold {
 
 pub fn Entry.event_count(self) -> Size {
   match self {
-    :single(_, _) => 1
+    :carried(_, _) | :single(_, _) => 1
     :folded(fold) => fold.repeats * fold.sequence.size
   }
 }
@@ -27,6 +35,7 @@ pub fn Entry.event_count(self) -> Size {
 // Calls visit with each event that this entry stands for, in order. There may be many millions.
 pub fn Entry.expand(self, visit: fn(Event)) {
   match self {
+    :carried(code, _) => visit(:fault(code))
     :single(event, _) => visit(event)
     :folded(fold) => for _ in 0..fold.repeats {
       for event in fold.sequence { visit(event) }
@@ -35,8 +44,33 @@ pub fn Entry.expand(self, visit: fn(Event)) {
 }
 
 pub fn Ring.history(self) -> History {
-  entries = entries_on(@tape)
-  History { overwritten: @logged - entries.sum(entry => entry.event_count()), entries }
+  var entries = List<Entry>()
+  for slot, code in @carried.codes() { entries.push(:carried(code, @carried.times()[slot])) }
+  entries.append(entries_on(@tape))
+
+  overwritten = @logged - entries.sum(entry => entry.event_count())
+  History { entries, overwritten, unresolved: @unresolved_faults() }
+}
+
+fn Ring.unresolved_faults(self) -> List<Unresolved> {
+  var found = List<Unresolved>()
+  for slot, code in @carried.codes() {
+    found.push(Unresolved { code, first_time: @carried.times()[slot] })
+  }
+
+  @tape.each_record((record, time) => {
+    Symbol { kind, code } = record.symbol() else return
+    if kind is :onset { found.push(Unresolved { code, first_time: time }) }
+    if kind is :cleared { found.retain(fault => fault.code != code) }
+  })
+
+  for code in u8(0)..=255 {
+    if @is_unresolved(code) and not found.any(fault => fault.code == code) {
+      found.push(Unresolved { code, first_time: none })
+    }
+  }
+
+  found
 }
 
 fn entries_on(tape: Tape) -> List<Entry> {

@@ -103,6 +103,12 @@ pub fn symbol_in(word: u16) -> Symbol? {
   Symbol { kind, code: u8.wrap(word >> 5) }
 }
 
+pub fn is_event(word: u16, symbol: Symbol) -> Bool {
+  claim result == (symbol_in(word) == symbol)
+
+  word & 0xffe0 == Record.event(symbol, 0).label
+}
+
 pub fn ends_record(word: u16) -> Bool {
   word < middle_gap_tag or header_tag <= word < middle_count_tag
 }

@@ -1,5 +1,5 @@
 // A fixed circle of words that holds records in the order that they were logged.
-import ./record { Record, Symbol, ends_record, extends_count, gap_in, symbol_in }
+import ./record { Record, Symbol, ends_record, extends_count, gap_in, is_event, symbol_in }
 
 // This is what's left of two kilobytes after the rest of a ring's state.
 pub const word_count = 928
@@ -70,6 +70,13 @@ pub fn Tape.drop_oldest(edit self) -> Symbol? {
   }
 
   none
+}
+
+// A fold keeps its last repeat, so this finds folded events too.
+pub fn Tape.has_event(self, symbol: Symbol) -> Bool {
+  end = @start + @size
+  @words[@start..min(end, word_count)].any(word => is_event(word, symbol))
+    or @words[..max(end - word_count, 0)].any(word => is_event(word, symbol))
 }
 
 // Calls visit with each record and its time, oldest first.
