@@ -1,0 +1,180 @@
+// Compares the ring with a plain version that's made of lists, and with the full log.
+import faultring { Entry, Event, Fold, History, Ring, Seconds, Unresolved }
+import ./workload { Stamped }
+
+data Logged { number: Size, event: Event, is_first: Bool, time: Seconds, gap: Seconds }
+
+// One event, or all the events of a fold.
+data Group { events: List<Logged>, period: Size = 1 }
+
+data Model {
+  groups: List<Group> = [],
+  words: Int = 0,
+  carried: List<Logged> = [],
+  firsts: Map<u8, Logged> = Map(),
+  count: Size = 0,
+  time: Seconds = 0,
+}
+
+fn gap_words(gap: u32) -> Int { Int(gap / 32 % 16_384 != 0) + Int(gap >= 524_288) }
+
+fn Group.words(self) -> Int {
+  first = @events[0]
+  if @events.size == 1 { return 1 + gap_words(first.gap) }
+
+  count = @events.size / @period - 1
+  header = 1 + gap_words(first.gap) + Int(count / 16 % 2048 != 0) + Int(count >= 32_768)
+  last = @events.last_items(@period)
+  header + @period + gap_words(last[0].time -% first.time) + last[1..].sum(e => gap_words(e.gap))
+}
+
+fn has_period(events: [Logged], period: Size) -> Bool {
+  for index in period..events.size {
+    (a, b) = (events[index - period], events[index])
+    if a.event != b.event or a.is_first != b.is_first { return false }
+  }
+
+  true
+}
+
+fn Model.log(edit self, event: Event, time: Seconds) {
+  is_first = event is :fault(code) and not @firsts.has(code)
+  logged = Logged { number: @count, event, is_first, time, gap: time -% @time }
+  @count += 1
+  @time = time
+  match event {
+    :note(_) => {}
+    :fault(code) => if is_first { @firsts[code] = logged }
+    :cleared(code) => {
+      @firsts.retain((other, _) => other != code)
+      @carried.retain(first => first.event != :fault(code))
+    }
+  }
+
+  @insert(@groups.size, Group { events: [logged] })
+  @fold()
+  while @words - gap_words(@groups[0].events[0].gap) > 922 { @overwrite_oldest() }
+}
+
+fn Model.insert(edit self, at: Size, take group: Group) {
+  @words += group.words()
+  @groups.insert(at, group)
+}
+
+fn Model.remove(edit self, at: Size) -> Group {
+  @words -= @groups[at].words()
+  @groups.remove(at)
+}
+
+fn Model.fold(edit self) {
+  var loose = List<Logged>()
+  for group in reverse @groups.last_items(16) {
+    if group.events.size > 1 {
+      if loose.size == group.period
+          and has_period(group.events.last_items(group.period) + loose, group.period) {
+        return @merge_newest(1 + loose.size, group.period)
+      }
+
+      break
+    }
+
+    loose.insert(0, group.events[0])
+  }
+
+  for index, length in [12, 12, 12, 12, 15, 12, 14, 16] {
+    if loose.size >= length and has_period(loose.last_items(length), index + 1) {
+      return @merge_newest(length, index + 1)
+    }
+  }
+}
+
+fn Model.merge_newest(edit self, count: Size, period: Size) {
+  at = @groups.size - count
+  var events = List<Logged>()
+  for _ in 0..count { events.append(@remove(at).events) }
+  @insert(at, Group { events, period })
+}
+
+fn Model.overwrite_oldest(edit self) {
+  oldest = @remove(0)
+  first = oldest.events[0]
+  if oldest.events.size > 1 {
+    for at, logged in oldest.events.last_items(oldest.period) {
+      @insert(at, Group { events: [logged] })
+    }
+  } else if first.event is :fault(code) and @firsts.get(code) == first and @carried.size < 16 {
+    @carried.push(first)
+  }
+}
+
+fn Group.entry(self) -> Entry {
+  if @events.size == 1 { return :single(@events[0].event, @events[0].time) }
+  :folded(Fold {
+    sequence: @events[..@period].map(logged => logged.event),
+    repeats: @events.size / @period,
+    first_time: @events[0].time,
+    last_time: @events[@events.size - 1].time,
+  })
+}
+
+fn Model.history(self) -> History {
+  oldest = @groups[0].events[0].number
+  var entries = List<Entry>(), unresolved = List<Unresolved>(), lost = List<u8>()
+  for code, first in @firsts {
+    if @carried.has(first) { entries.push(:carried(code, first.time)) }
+    if @carried.has(first) or first.number >= oldest {
+      unresolved.push(Unresolved { code, first_time: first.time })
+    } else {
+      lost.push(code)
+    }
+  }
+
+  History {
+    entries: entries + @groups.map(group => group.entry()),
+    overwritten: oldest - @carried.size,
+    unresolved: unresolved + lost.sorted().map(code => Unresolved { code, first_time: none }),
+  }
+}
+
+test "the ring agrees with a plain version" (seed: u64) {
+  set_time_limit(120s)
+  var ring = Ring.new(), model = Model {}
+  for index, step in workload.generate(seed, 5000) {
+    ring.log(step.event, step.time)
+    model.log(step.event, step.time)
+    if index % 250 == 0 { expect ring.history() == model.history() }
+  }
+
+  expect ring.history() == model.history()
+  expect ring.history().overwritten > 0
+}
+
+// This knows nothing of when the ring folds or overwrites, so it can't share a mistake about that.
+test "after the carried records, the history is exactly the end of the full log" (seed: u64) {
+  run = workload.generate(seed, 5000)
+  var ring = Ring.new()
+  for step in run { ring.log(step.event, step.time) }
+
+  history = ring.history()
+  var at = history.overwritten
+  for entry in history.entries {
+    original = run[at..at + entry.event_count()]
+    match entry {
+      :carried(code, time) => {
+        last_clear = run.find_last_where(step => step.event == :cleared(code)) else -1
+        expect run[last_clear + 1..].first_where(step => step.event == :fault(code))?.time == time
+      }
+      :single(event, time) => expect original == [Stamped { event, time }]
+      :folded(fold) => {
+        var events = List<Event>()
+        entry.expand(event => events.push(event))
+        expect events == original.map(step => step.event)
+        expect fold.first_time == original[0].time and fold.last_time == original.last()?.time
+      }
+    }
+
+    at += original.size
+  }
+
+  expect at == run.size
+}
