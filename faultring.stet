@@ -4,14 +4,15 @@
 
 pub module
 
-part history
+part history, image
 
-import ./core/carried { Carried }
+import crc
+import ./core/carried { Carried, allowance }
 import ./core/detector { Detector, repeats_to_start }
 import ./core/faults { Faults }
 import ./core/folding
 import ./core/record { Record, Symbol, max_count }
-import ./core/tape { Tape }
+import ./core/tape { Tape, word_count }
 
 // Notes and faults are numbered separately, so note 5 has nothing to do with fault 5.
 pub type Event =
@@ -27,7 +28,7 @@ pub type Ring {
   faults: Faults,
   carried: Carried,
   detector: Detector,
-  pub readonly logged: Size,  // how many events have ever been logged
+  pub readonly logged: Int,  // how many events have ever been logged
 }
 
 pub fn Ring.new() -> Ring {

@@ -101,7 +101,12 @@ test "a full count is followed by a new fold, and no repeat is lost" {
   ring.tape.push(last)
   ring.logged = max_count
 
-  ring.log_repeats([:note(1)], 21)
+  is_reloaded = each(false, true)
+  for _ in 0..21 {
+    ring.log_repeats([:note(1)], 1)
+    if is_reloaded { ring = Ring.load(ring.save()) }
+  }
+
   expect ring.history().entries.map(entry => entry.event_count()) == [max_count + 1, 20]
   expect ring.history().overwritten == 0
 }

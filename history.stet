@@ -4,7 +4,7 @@ part of faultring
 
 pub data History {
   entries: List<Entry>,          // in the order that they were logged, whatever their times say
-  overwritten: Size,             // how many events are gone
+  overwritten: Int,              // how many events are gone
   unresolved: List<Unresolved>,  // in the order that they began, and then those with no time
 }
 

@@ -6,6 +6,14 @@ pub type Faults {
 
 pub fn Faults.new() -> Faults { Faults {} }
 
+pub fn Faults.restore(unresolved: [u8]) -> Faults {
+  require unresolved.size == 32
+
+  var faults = Faults {}
+  faults.unresolved.copy_from(unresolved)
+  faults
+}
+
 fn bit_of(code: u8) -> u8 { u8(1) << (code % 8) }
 
 pub fn Faults.is_unresolved(self, code: u8) -> Bool { (@unresolved[code / 8] & bit_of(code)) != 0 }

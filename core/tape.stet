@@ -9,8 +9,8 @@ pub const word_count = 928
 const capacity = word_count - 6
 
 pub type Tape {
-  words: [u16; word_count] = [0; word_count],
-  start: Size = 0,
+  pub readonly words: [u16; word_count] = [0; word_count],
+  pub readonly start: Size = 0,
   pub readonly size: Size = 0,
 
   // The oldest record's gap counts from start_time, and the gaps add up to end_time.
@@ -19,6 +19,29 @@ pub type Tape {
 } where start < word_count and size <= word_count
 
 pub fn Tape.new() -> Tape { Tape {} }
+
+// Returns none unless the words in use are exactly what `push` would write for some records.
+pub fn Tape.restore(words: [u16; word_count], start: Size, size: Size, start_time: u32) -> Tape? {
+  if start >= word_count or size > capacity { return none }
+  tape = Tape { words, start, size, start_time }
+
+  var offset = 0, end_time = start_time, is_exact = true
+  tape.each_record((record, time) => {
+    end_time = time
+    if (record.count == 0) != (record.period() is none) { is_exact = false }
+    record.each_word(word => {
+      if offset < size and tape.word_at(offset) == word { offset += 1 } else { is_exact = false }
+    })
+  })
+
+  if is_exact and offset == size { Tape { ..tape, end_time } } else { none }
+}
+
+fn Tape.word_at(self, offset: Size) -> u16 {
+  require offset < @size
+
+  @words[slot(@start + offset)]
+}
 
 fn slot(position: Size) -> Size {
   require position < 2 * word_count
@@ -47,9 +70,9 @@ pub fn Tape.pop(edit self) -> Record {
 
   var record = Record {}
   loop {
+    record.absorb(@word_at(@size - 1))
     @size -= 1
-    record.absorb(@words[slot(@start + @size)])
-    if @size == 0 or ends_record(@words[slot(@start + @size - 1)]) { break }
+    if @size == 0 or ends_record(@word_at(@size - 1)) { break }
   }
 
   @end_time -%= record.gap
@@ -83,7 +106,7 @@ pub fn Tape.has_event(self, symbol: Symbol) -> Bool {
 pub fn Tape.each_record(self, visit: fn(Record, u32)) {
   var record = Record {}, time = @start_time
   for offset in 0..@size {
-    word = @words[slot(@start + offset)]
+    word = @word_at(offset)
     record.absorb(word)
     if ends_record(word) {
       time +%= record.gap

@@ -1,0 +1,136 @@
+import crc
+import faultring { Ring }
+import random
+import ./workload
+
+fn ring_after(seed: u64, count: Size) -> Ring {
+  var ring = Ring.new()
+  for step in workload.generate(seed, count) { ring.log(step.event, step.time) }
+  ring
+}
+
+fn mend_checksum(edit image: [u8]) { image.store_le32(4, crc.crc32(0, image[8..])) }
+
+// Fault 9 is carried from time 77, and the words begin just before the circle joins, at time 1000.
+fn image_by_hand(words: [u16]) -> [u8; 2048] {
+  var image = [u8(0); 2048]
+  image[..4].copy_from("FHR1")
+  image.store_le64(8, 5000)
+  image.store_le32(16, 1000)
+  image.store_le16(20, 927)
+  image.store_le16(22, u16(words.size))
+  image[25] = 0b10
+  image[56] = 9
+  image.store_le32(72, 77)
+  image[136] = 1
+  for index, word in words { image.store_le16(192 + 2 * ((927 + index) % 928), word) }
+  mend_checksum(edit image)
+  image
+}
+
+test "the saved format, worked by hand" {
+  image =
+    image_by_hand([0b1110_001_0101_00011, 0x8002, 0b0_10_00001001_00000, 0b0_00_00000100_00001])
+  ring = Ring.load(image)
+  expect ring.save() == image
+  expect ring.history().overwritten == 5000 - 13
+  expect ring.history().entries == [
+    :carried(9, 77),
+    :folded(faultring.Fold {
+      sequence: [:fault(9), :note(4)],
+      repeats: 6,
+      first_time: 1003,
+      last_time: 1068,
+    }),
+  ]
+}
+
+test "saving and loading changes nothing that happens afterward" (seed: u64) {
+  set_time_limit(120s)
+  var steady = Ring.new(), restarted = Ring.load(Ring.new().save())
+  for index, step in workload.generate(seed, 2500) {
+    steady.log(step.event, step.time)
+    restarted.log(step.event, step.time)
+    if index % 17 == 0 {
+      expect restarted.save() == steady.save()
+      restarted = Ring.load(restarted.save())
+    }
+  }
+
+  expect restarted.history() == steady.history()
+}
+
+test "a ring loads when an overwritten header has left a long run unfolded" {
+  var ring = Ring.new()
+  for code in ("baaaaaaa".repeat(3) + "aaaaaa").bytes { ring.log(:note(code), 0) }
+  for index in 0..922 - 14 { ring.log(:note(u8(index % 50)), 0) }
+  expect ring.history().entries[1..14].all(entry => entry == :single(:note('a'), 0))
+  expect Ring.load(ring.save()).history() == ring.history()
+}
+
+test "blank memory and the wrong size are refused" {
+  expect Ring.load([u8(each(0, 0xff)); 2048]) fails :not_a_ring
+  expect Ring.load(Ring.new().save()[1..]) fails :wrong_size(2047)
+}
+
+test "any one flipped bit is refused" {
+  var image = ring_after(1, 3000).save()
+  for bit in 0..8 * 2048 {
+    image[bit / 8] ^= u8(1) << (bit % 8)
+    expect Ring.load(image) fails :not_a_ring | :bad_checksum
+    image[bit / 8] ^= u8(1) << (bit % 8)
+  }
+}
+
+test "a save that's cut off partway is refused" {
+  (before, after) = (ring_after(1, 3000).save(), ring_after(1, 4000).save())
+  for written in 0..2048 {
+    torn = after[..written] + before[written..]
+    if torn != before[..] and torn != after[..] { expect Ring.load(torn) fails :bad_checksum }
+  }
+}
+
+test "impossible records are refused" {
+  cases: List<List<u16>> = [
+    [0x8001],                     // a gap with no event
+    [0x8001, 0x8001, 0],          // the same part of a gap twice
+    [0xf001, 0],                  // an event with a count
+    [0xf001, 0x8001, 0xe020, 0],  // a count before a gap
+    [0xe000, 0],                  // a header with no count
+    [0xe220, 0],                  // half of a repeat
+    [0xe020, 0xe020, 0],          // a fold inside a fold
+    [0xffff, 0xe020, 0],          // more events than were ever logged
+    [0b0_01_00001001_00000],      // a second first record of the carried fault
+    [0b0_11_00001001_00000],      // the clearing of the carried fault
+    [0b0_01_00000001_00000],      // the first record of a fault that isn't unresolved
+    List.filled(923, u16(0)),     // no room for the next event
+  ]
+
+  for words in cases { expect Ring.load(image_by_hand(words)) fails :inconsistent }
+}
+
+test "fields that are out of range are refused" {
+  var image = image_by_hand([])
+  image[each(15, 21, 23, 136)] = 17
+  mend_checksum(edit image)
+  expect Ring.load(image) fails :inconsistent
+}
+
+test "a forged image is refused, or else gives a ring that works" (seed: u64) {
+  set_time_limit(120s)
+  var rng = random.new(seed)
+  original = ring_after(seed, 1 << rng.below(13)).save()
+  later = workload.generate(seed, 300)
+  for _ in 0..30 {
+    var image = copy original
+    for _ in 0..=rng.below(4) {
+      image[8 + rng.below(1 + rng.below(2040))] = u8(rng.below(256))
+    }
+
+    mend_checksum(edit image)
+    var ring = Ring.load(image) catch :inconsistent { continue }
+    expect ring.history().overwritten >= 0
+    for step in later { ring.log(step.event, step.time) }
+    expect Ring.load(ring.save()).history() == ring.history()
+  }
+}
