@@ -4,7 +4,7 @@
 
 pub module
 
-part history, image
+part history, image, report
 
 import crc
 import ./core/carried { Carried, allowance }
