@@ -98,8 +98,21 @@ pub fn Tape.drop_oldest(edit self) -> Symbol? {
 // A fold keeps its last repeat, so this finds folded events too.
 pub fn Tape.has_event(self, symbol: Symbol) -> Bool {
   end = @start + @size
-  @words[@start..min(end, word_count)].any(word => is_event(word, symbol))
-    or @words[..max(end - word_count, 0)].any(word => is_event(word, symbol))
+  any_is_event(@words[@start..min(end, word_count)], symbol)
+    or any_is_event(@words[..max(end - word_count, 0)], symbol)
+}
+
+// The inner loop has no early exit, so that it becomes vector code.
+simd fn any_is_event(words: [u16], symbol: Symbol) -> Bool {
+  var at = 0
+  while at + 32 <= words.size {
+    var found = u16(0)
+    for lane in 0..32 { found |= u16(is_event(words[at + lane], symbol)) }
+    if found != 0 { return true }
+    at += 32
+  }
+
+  words[at..].any(word => is_event(word, symbol))
 }
 
 // Calls visit with each record and its time, oldest first.
