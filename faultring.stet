@@ -43,6 +43,24 @@ pub fn Ring.new() -> Ring {
 
 // Adds an event. It can't fail, since the oldest records make way for it.
 pub fn Ring.log(edit self, event: Event, time: Seconds) {
+  claim terminates
+  claim never allocates
+
+  // A record that's being carried stays, with its time, unless this event clears its fault.
+  claim every code: u8 {
+    every first_time: Seconds {
+      if (old @carried).holds(code, first_time) and event != :cleared(code) {
+        @carried.holds(code, first_time)
+      }
+    }
+  }
+
+  // Only a fault's own events change whether it's unresolved.
+  claim every code: u8 {
+    @is_unresolved(code)
+      == (event == :fault(code) or ((old self).is_unresolved(code) and event != :cleared(code)))
+  }
+
   symbol = match event {
     :note(code) => Symbol { kind: :note, code }
     :fault(code) => Symbol { kind: if @faults.raise(code) { :onset } else { :recurrence }, code }
@@ -72,7 +90,12 @@ fn Ring.fold_if_repeating(edit self, newest: Symbol) {
 
 // A record leaves the tape whether or not it's carried, so every pass frees a word.
 fn Ring.overwrite_oldest(edit self) {
+  claim @carried.extends(old @carried) and identical(@faults, old @faults)
+
   while @tape.is_overfull() {
+    decreases @tape.size
+    invariant @carried.extends(old @carried)
+
     Symbol { kind: :onset, code } = @tape.drop_oldest() else continue
 
     // Asking whether the fault is unresolved now wouldn't do: it may have been cleared and come

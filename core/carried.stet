@@ -16,6 +16,17 @@ pub fn Carried.new() -> Carried { Carried {} }
 pub fn Carried.codes(self) -> [u8] { @code_slots[..@size] }
 pub fn Carried.times(self) -> [u32] { @time_slots[..@size] }
 
+pub spec fn Carried.holds(self, code: u8, time: u32) -> Bool {
+  any slot in 0..@size { @code_slots[slot] == code and @time_slots[slot] == time }
+}
+
+// Whether this has all the records of an earlier one, in the same slots.
+pub spec fn Carried.extends(self, earlier: Carried) -> Bool {
+  earlier.size <= @size and every slot in 0..earlier.size {
+    @code_slots[slot] == earlier.code_slots[slot] and @time_slots[slot] == earlier.time_slots[slot]
+  }
+}
+
 // Keeps a record if there's a free slot. An older one never gives way, since it's more likely to be
 // the original cause.
 pub fn Carried.offer(edit self, code: u8, time: u32) {
@@ -39,6 +50,13 @@ pub fn Carried.release(edit self, code: u8) {
     @codes() == codes[..at] + codes[at + 1..] and @times() == times[..at] + times[at + 1..]
   } else {
     identical(self, old self)
+  }
+
+  // No other fault loses its record.
+  claim every other: u8 {
+    every time: u32 {
+      if other != code and (old self).holds(other, time) { @holds(other, time) }
+    }
   }
 
   slot = @codes().find(code) else return

@@ -82,6 +82,8 @@ pub fn Tape.pop(edit self) -> Record {
 // Frees the oldest word. If that ends an event, returns the event, whose time is then start_time.
 // Freeing a word of a gap loses nothing, since it's added to start_time.
 pub fn Tape.drop_oldest(edit self) -> Symbol? {
+  claim @size < old @size or @size == 0
+
   while @size > 0 {
     word = @words[@start]
     @start = slot(@start + 1)
