@@ -1,3 +1,5 @@
+import bytes
+
 // Logs notes that never fold, a second apart.
 fn Ring.log_noise(edit self, count: Size) {
   for _ in 0..count { @log(:note(u8(@logged % 251)), @tape.end_time +% 1) }
@@ -186,4 +188,8 @@ test "a slot can be used by the very record that its clearing pushes out" {
   expect ring.history().entries[15..17] == [:carried(15, 15), :single(:fault(16), 16)]
   ring.log_repeats([:cleared(4)], 1)
   expect ring.history().entries[14..16] == [:carried(15, 15), :carried(16, 16)]
+}
+
+test "a ring takes no more than two kilobytes of memory" {
+  expect bytes.memory_size(Ring.new()) is some(size) and 2 * word_count < size <= 2048
 }

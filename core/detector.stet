@@ -1,5 +1,5 @@
 // Notices when the latest events repeat. It follows all eight periods at once, in a byte for each.
-import ./record { Period, Symbol }
+import ./record { Period, Symbol, max_period }
 
 // A run has to be this long before it's folded. By Fine and Wilf's theorem, a run of at least 12
 // events and two repeats can't be just a part of another sequence of up to 8 that's repeating. If
@@ -16,7 +16,7 @@ const runs_to_start = byte_per_period(period => period * repeats_to_start(period
 
 fn byte_per_period(value: fn(Period) -> Int) -> u64 {
   var packed = u64(0)
-  for byte in 0..8 { packed |= u64(value(byte + 1)) << (8 * byte) }
+  for byte in 0..max_period { packed |= u64(value(byte + 1)) << (8 * byte) }
   packed
 }
 
@@ -24,6 +24,8 @@ pub type Finding =
   | nothing
   | new_fold(Period)        // the latest events are `repeats_to_start` repeats of a sequence
   | another_repeat(Period)  // the latest events repeat the fold that's just before them
+
+type PeriodByte = u8 where 1 <= it <= max_period
 
 // In each u64, the lowest byte is for a period of 1, and the highest for a period of 8.
 pub type Detector {
@@ -35,8 +37,9 @@ pub type Detector {
   runs: u64 = 0,
 
   // The period of the newest fold while it may still repeat, and how far its next repeat has got.
-  fold_period: Period? = none,
-  matched: Size = 0,
+  // These are bytes so that a whole Ring fits in two kilobytes.
+  fold_period: PeriodByte? = none,
+  matched: u8 = 0,
 }
 
 pub fn Detector.new() -> Detector { Detector {} }
@@ -73,7 +76,7 @@ pub fn Detector.observe(edit self, symbol: Symbol) -> Finding {
 // Keeps the events so far out of any new fold. Pass a period if they end a fold that may repeat.
 pub fn Detector.restart(edit self, fold_period: Period?) {
   @runs = 0
-  @fold_period = fold_period
+  @fold_period = fold_period.map(period => u8(period))
   @matched = 0
 }
 
