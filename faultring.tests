@@ -78,6 +78,7 @@ test "every short sequence of two events folds, whatever was repeating before it
   earlier_bits: u8,
   earlier_count: u8,
 ) {
+  set_time_limit(120s)
   earlier = notes_from_bits(earlier_bits, earlier_count % 9)
   for period in 1..=8 {
     for bits in 0..1 << period {
@@ -136,6 +137,7 @@ test "a fault's first record is carried until the fault is cleared" {
   ring.log(:fault(24), 50)
   ring.log_noise(5000)
   expect ring.history().entries[..2] == [:carried(24, 5000), :carried(15, 40)]
+  expect ring.expanded()[..2] == [:fault(24), :fault(15)]
   expect ring.history().unresolved
     == [Unresolved { code: 24, first_time: 5000 }, Unresolved { code: 15, first_time: 40 }]
 

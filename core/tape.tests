@@ -24,3 +24,15 @@ test "dropping words keeps the times of what's left, and never splits a count" {
   expect tape.drop_oldest() == Symbol { kind: :note, code: 1 } and tape.start_time == 1000
   expect tape.drop_oldest() is none and tape.times() == [1012]
 }
+
+test "a search finds an event in any word that's in use, and in no other" {
+  wanted = Symbol { kind: :cleared, code: 5 }
+  start = word_count - each(1, 31, 32, 33, 100)
+  for size in 0..70 {
+    for offset in -1..=size {
+      var tape = Tape { start, size }
+      tape.words[(start + offset) % word_count] = Record.event(wanted, 0).label + 31
+      expect tape.has_event(wanted) == (0 <= offset < size)
+    }
+  }
+}

@@ -1,5 +1,5 @@
 import crc
-import faultring { Ring }
+import faultring { BadImage, Ring }
 import random
 import ./workload
 
@@ -71,6 +71,7 @@ test "a ring loads when an overwritten header has left a long run unfolded" {
 test "blank memory and the wrong size are refused" {
   expect Ring.load([u8(each(0, 0xff)); 2048]) fails :not_a_ring
   expect Ring.load(Ring.new().save()[1..]) fails :wrong_size(2047)
+  expect "{BadImage.wrong_size(2047)}" == "the image has 2047 bytes, and a saved ring has 2048"
 }
 
 test "any one flipped bit is refused" {
