@@ -12,3 +12,14 @@
 5. A later occurrence of a fault is never passed off as its first.
 6. A short sequence that repeats for months doesn't push the rest of the history out.
 7. The ring fits in two kilobytes, and a saved ring either comes back as it was or is refused.
+
+## Other rules
+- A fault's first record is its first since it was last cleared.
+- A first record and a later occurrence of the same fault count as different events when folding. So the first one stands alone before the fold of its retries, unless the sequence clears the fault each time.
+- Clearing a fault that isn't unresolved is logged, and changes nothing else.
+- Clearing a fault removes its carried record at once, which then counts as overwritten.
+- A repeat that's only partly done is listed as single events after its fold.
+- Folds don't nest. Twenty retries and then a reset, over and over, make one fold for each round.
+- A fold counts up to 2^26 repeats, and further repeats make a new one.
+- When a fold is the oldest record, all but its last repeat are overwritten at once.
+- A damaged image is refused whole. Nothing is salvaged from it.
