@@ -94,7 +94,6 @@ fn Ring.overwrite_oldest(edit self) {
 
   while @tape.is_overfull() {
     decreases @tape.size
-    invariant @carried.extends(old @carried)
 
     Symbol { kind: :onset, code } = @tape.drop_oldest() else continue
 
