@@ -19,6 +19,8 @@
 // the `count` repeats before that one, and has the time at which they began. An unresolved fault's
 // first occurrence can only be in the last repeat, so folding never loses its time.
 
+part proofs/record
+
 pub const max_period = 8
 pub const max_count = (1 << 26) - 1
 
@@ -40,11 +42,21 @@ pub data Symbol { kind: Kind, code: u8 }
 // The label is the last word without its bits of the gap and the count. An event's count is 0.
 pub data Record { label: u16 = 0, gap: u32 = 0, count: Count = 0 }
 
+// Whether this is an event, or a header that stands for at least one repeat.
+pub fn Record.is_valid(self) -> Bool {
+  if @count == 0 { @label & 0x801f == 0 } else { @label & 0xf1ff == header_tag }
+}
+
 pub fn Record.event(symbol: Symbol, gap: u32) -> Record {
+  claim result.is_valid() and result.symbol() == symbol and result.gap == gap and result.count == 0
+
   Record { label: (u16(Int(symbol.kind)) << 13) | (u16(symbol.code) << 5), gap }
 }
 
 pub fn Record.header(period: Period, count: Count, gap: u32) -> Record {
+  claim result.period() == period and result.count == count and result.gap == gap
+  claim if count > 0 { result.is_valid() }
+
   Record { label: header_tag | (u16(period - 1) << 9), gap, count }
 }
 
@@ -54,6 +66,23 @@ pub fn Record.symbol(self) -> Symbol? { symbol_in(@label) }
 // Returns none for an event.
 pub fn Record.period(self) -> Period? {
   if @label < header_tag { none } else { Int((@label >> 9) & 7) + 1 }
+}
+
+// The format that's described above. `each_word` writes these.
+pub spec fn Record.words(self) -> [u16] {
+  opaque
+
+  claim 1 <= result.size <= if @count < 16 { 3 } else { 5 }
+
+  optional_word(high_gap_tag, u16(@gap >> 19))
+    + optional_word(middle_gap_tag, u16((@gap >> 5) & 0x3fff))
+    + optional_word(high_count_tag, u16(@count >> 15))
+    + optional_word(middle_count_tag, u16((@count >> 4) & 0x7ff))
+    + [@label | (u16(@count & 15) << 5) | u16(@gap & 31)]
+}
+
+spec fn optional_word(tag: u16, bits: u16) -> [u16] {
+  if bits == 0 { [] } else { [tag | bits] }
 }
 
 pub inline fn Record.each_word(self, write: fn(u16)) {
@@ -81,6 +110,30 @@ pub fn Record.absorb(edit self, word: u16) {
     @label = word & 0xfe00
     @count |= u32((word >> 5) & 15)
   }
+}
+
+pub spec fn Record.with_word(self, word: u16) -> Record {
+  opaque
+
+  var record = self
+  record.absorb(word)
+  record
+}
+
+pub spec fn are_valid(records: [Record]) -> Bool {
+  every record in records { record.is_valid() }
+}
+
+pub spec fn words_of(records: [Record]) -> [u16] {
+  first = records.first() else return []
+  first.words() + words_of(records[1..])
+}
+
+// Reads any words, oldest first. `begun` is what earlier words gave of the first record.
+pub spec fn records_in(words: [u16], begun: Record) -> [Record] {
+  word = words.first() else return []
+  if not ends_record(word) { return records_in(words[1..], begun.with_word(word)) }
+  [begun.with_word(word)] + records_in(words[1..], Record {})
 }
 
 // Returns this word's share of its record's gap.
