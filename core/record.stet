@@ -60,6 +60,16 @@ pub fn Record.header(period: Period, count: Count, gap: u32) -> Record {
   Record { label: header_tag | (u16(period - 1) << 9), gap, count }
 }
 
+pub type Meaning = event(Symbol) | header(period: Period, count: Count)
+
+pub fn Record.meaning(self) -> Meaning {
+  if @symbol() is some(symbol) {
+    :event(symbol)
+  } else {
+    :header(Int((@label >> 9) & 7) + 1, @count)
+  }
+}
+
 // Returns none for a header.
 pub fn Record.symbol(self) -> Symbol? { symbol_in(@label) }
 

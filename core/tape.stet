@@ -1,12 +1,20 @@
 // A fixed circle of words that holds records in the order that they were logged.
-import ./record { Record, Symbol, ends_record, extends_count, gap_in, is_event, symbol_in }
+
+part proofs/tape
+
+import ./item { Item, event_total, has_symbol, items_of, one_more_item, time_after }
+import ./record {
+  all_read_back, long_gap_comes_first, count_comes_next, are_valid, words_of, words_of_join,
+  records_in, read_backward, reads_backward, only_last_word_ends, Record, Symbol, ends_record,
+  extends_count, gap_in, is_event, symbol_in,
+}
 
 // This is what's left of two kilobytes after the rest of a ring's state.
 pub const word_count = 928
 
 // The other words are kept free, so that an event can be written and folded before anything is
 // overwritten. That takes at most three words for the event, two for a gap and one for a count.
-const capacity = word_count - 6
+pub const capacity = word_count - 6
 
 pub type Tape {
   pub readonly words: [u16; word_count] = [0; word_count],
@@ -18,7 +26,52 @@ pub type Tape {
   pub readonly end_time: u32 = 0,
 } where start < word_count and size <= word_count
 
-pub fn Tape.new() -> Tape { Tape {} }
+// The words in use, oldest first.
+pub spec fn in_use(words: [u16; word_count], start: Int, size: Int) -> [u16] {
+  opaque
+
+  require 0 <= start < word_count, 0 <= size <= word_count
+  claim result.size == size
+  claim every offset in 0..size {
+    result[offset]
+      == words[
+        if start + offset < word_count { start + offset } else { start + offset - word_count }
+      ]
+  }
+
+  (words + words)[start..start + size]
+}
+
+// Whether these are exactly what `push` would write for some records.
+pub spec fn are_exact(words: [u16]) -> Bool {
+  records = records_in(words, Record {})
+  are_valid(records) and words_of(records) == words
+}
+
+spec fn Tape.used(self) -> [u16] { in_use(@words, @start, @size) }
+spec fn Tape.records(self) -> [Record] { records_in(@used(), Record {}) }
+
+// What the tape holds, oldest first.
+pub spec fn Tape.items(self) -> [Item] {
+  opaque
+
+  items_of(@records(), @start_time)
+}
+
+// This isn't a claim on the type, since it's false partway through a record.
+pub spec fn Tape.is_valid(self) -> Bool {
+  opaque
+
+  claim if result { @end_time == time_after(@items(), @start_time) }
+
+  are_exact(@used()) and @end_time == time_after(@items(), @start_time)
+}
+
+pub fn Tape.new() -> Tape {
+  claim result.is_valid() and result.items().size == 0 and result.size == 0
+
+  Tape {}
+}
 
 // Returns none unless the words in use are exactly what `push` would write for some records.
 pub fn Tape.restore(words: [u16; word_count], start: Size, size: Size, start_time: u32) -> Tape? {
@@ -39,6 +92,7 @@ pub fn Tape.restore(words: [u16; word_count], start: Size, size: Size, start_tim
 
 fn Tape.word_at(self, offset: Size) -> u16 {
   require offset < @size
+  claim result == @used()[offset]
 
   @words[slot(@start + offset)]
 }
@@ -53,12 +107,21 @@ fn slot(position: Size) -> Size {
 pub fn Tape.is_overfull(self) -> Bool { @size > capacity }
 
 pub fn Tape.push(edit self, record: Record) {
+  proved require @is_valid(), record.is_valid(), @size + record.words().size <= word_count
+  claim never panics
+  claim @is_valid() and @size == old @size + record.words().size
+  claim @end_time == old @end_time +% record.gap
+  claim @items() == (old self).items() + [Item { meaning: record.meaning(), time: @end_time }]
+
+  proof one_more_record(@records(), record, @start_time)
   record.each_word(word => @push_word(word))
   @end_time +%= record.gap
+  prove @used() == (old self).used() + record.words() by { unfold record.words() }
 }
 
 fn Tape.push_word(edit self, word: u16) {
   require @size < word_count
+  claim @used() == (old self).used() + [word] and @size == old @size + 1
 
   @words[slot(@start + @size)] = word
   @size += 1
@@ -67,14 +130,41 @@ fn Tape.push_word(edit self, word: u16) {
 // Removes the newest record, and returns it.
 pub fn Tape.pop(edit self) -> Record {
   require @size > 0
+  proved require @is_valid()
+  claim never panics
+  claim @is_valid() and result.is_valid() and @size == old @size - result.words().size
+  claim @end_time +% result.gap == old @end_time
+  claim (old self).items() == @items() + [Item { meaning: result.meaning(), time: old @end_time }]
+
+  prove @records().size > 0
+  spec earlier = @records()[..@records().size - 1]
+  spec newest = @records()[@records().size - 1]
+  spec kept = words_of(earlier).size
+  proof {
+    prove @records() == earlier + [newest]
+    one_more_record(earlier, newest, @start_time)
+    only_last_word_ends(newest)
+    reads_backward(newest)
+    last_word_ends(earlier)
+  }
 
   var record = Record {}
   loop {
+    invariant kept < @size <= old @size
+    invariant record == read_backward(newest.words()[@size - kept..])
+
+    prove @word_at(@size - 1) == (old self).used()[@size - 1]
+    prove newest.words()[@size - 1 - kept..][1..] == newest.words()[@size - kept..]
     record.absorb(@word_at(@size - 1))
     @size -= 1
+    prove record == read_backward(newest.words()[@size - kept..])
+    prove if @size > 0 { @word_at(@size - 1) == (old self).used()[@size - 1] }
     if @size == 0 or ends_record(@word_at(@size - 1)) { break }
   }
 
+  prove @size == kept and record == newest
+  prove @used() == (old self).used()[..kept]
+  prove @used() == words_of(earlier)
   @end_time -%= record.gap
   record
 }
@@ -82,16 +172,39 @@ pub fn Tape.pop(edit self) -> Record {
 // Frees the oldest word. If that ends an event, returns the event, whose time is then start_time.
 // Freeing a word of a gap loses nothing, since it's added to start_time.
 pub fn Tape.drop_oldest(edit self) -> Symbol? {
-  claim @size < old @size or @size == 0
+  proved require @is_valid(), @size > 0
+  spec before = (old self).items()
+  claim @is_valid() and old @size - 3 <= @size < old @size and @end_time == old @end_time
+  claim if result is some(symbol) {
+    before == [Item { meaning: :event(symbol), time: @start_time }] + @items()
+  } else {
+    @items() == before
+      or (before.size > 0 and before[0].meaning is :header(_, _) and @items() == before[1..])
+  }
+
+  prove @records().size > 0
+  spec oldest = @records()[0]
+  spec rest = @records()[1..]
+  spec freed = if oldest.has_long_gap() { 1 } else { oldest.words().size }
+  proof freeing_oldest(@records(), @start_time)
 
   while @size > 0 {
+    invariant 0 <= old @size - @size < freed and @start_time == old @start_time
+    invariant @used() == (old self).used()[old @size - @size..]
+
+    spec ahead = @used()
     word = @words[@start]
+    prove word == ahead[0]
     @start = slot(@start + 1)
     @size -= 1
     @start_time +%= gap_in(word)
+    prove @used() == ahead[1..]
 
     // A header goes all at once, since part of a count would be a wrong count.
-    if not extends_count(word) { return symbol_in(word) }
+    if not extends_count(word) {
+      prove @used() == (old self).used()[freed..]
+      return symbol_in(word)
+    }
   }
 
   none
@@ -99,17 +212,31 @@ pub fn Tape.drop_oldest(edit self) -> Symbol? {
 
 // A fold keeps its last repeat, so this finds folded events too.
 pub fn Tape.has_event(self, symbol: Symbol) -> Bool {
+  proved require @is_valid()
+  claim result == has_symbol(@items(), symbol)
+
   end = @start + @size
+  proof words_have_symbol(@records(), @start_time, symbol)
+  prove @used() == @words[@start..min(end, word_count)] + @words[..max(end - word_count, 0)]
   any_is_event(@words[@start..min(end, word_count)], symbol)
     or any_is_event(@words[..max(end - word_count, 0)], symbol)
 }
 
 // The inner loop has no early exit, so that it becomes vector code.
 simd fn any_is_event(words: [u16], symbol: Symbol) -> Bool {
+  claim result == has_word_of(words, symbol)
+
   var at = 0
   while at + 32 <= words.size {
+    invariant every index in 0..at { not is_event(words[index], symbol) }
+
     var found = u16(0)
-    for lane in 0..32 { found |= u16(is_event(words[at + lane], symbol)) }
+    for lane in 0..32 {
+      invariant (found != 0) == any index in at..at + lane { is_event(words[index], symbol) }
+
+      found |= u16(is_event(words[at + lane], symbol))
+    }
+
     if found != 0 { return true }
     at += 32
   }

@@ -97,7 +97,7 @@ pub proof fn long_gap_comes_first(record: Record) {
   spec rest = record.shortened()
   claim record.words() == [word] + rest.words()
   claim not extends_count(word) and symbol_in(word) is none
-  claim rest.label == record.label and rest.count == record.count
+  claim rest.is_valid() and rest.meaning() == record.meaning()
   claim gap_in(word) + rest.gap == record.gap
 }
 
@@ -108,7 +108,7 @@ pub proof fn count_comes_next(record: Record) {
   spec last = words[words.size - 1]
   claim every at in 0..words.size - 1 { extends_count(words[at]) and gap_in(words[at]) == 0 }
   claim not extends_count(last) and gap_in(last) == record.gap
-  claim symbol_in(last) == record.symbol()
+  claim symbol_in(last) == record.symbol() and words.size <= 3
 }
 
 pub spec fn read_backward(words: [u16]) -> Record {
