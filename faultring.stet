@@ -11,7 +11,8 @@ import ./core/carried { Carried, allowance }
 import ./core/detector { Detector, repeats_to_start }
 import ./core/faults { Faults }
 import ./core/folding
-import ./core/record { Record, Symbol, max_count }
+import ./core/item { Item }
+import ./core/record { Period, Record, Symbol, max_count }
 import ./core/tape { Tape, word_count }
 
 // Notes and faults are numbered separately, so note 5 has nothing to do with fault 5.

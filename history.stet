@@ -46,7 +46,7 @@ pub fn Entry.expand(self, visit: fn(Event)) {
 pub fn Ring.history(self) -> History {
   var entries = List<Entry>()
   for slot, code in @carried.codes() { entries.push(:carried(code, @carried.times()[slot])) }
-  entries.append(entries_on(@tape))
+  entries.append(entries_for(@tape.reader().list()))
 
   overwritten = @logged - entries.sum(entry => entry.event_count())
   History { entries, overwritten, unresolved: @unresolved_faults() }
@@ -58,11 +58,11 @@ fn Ring.unresolved_faults(self) -> List<Unresolved> {
     found.push(Unresolved { code, first_time: @carried.times()[slot] })
   }
 
-  @tape.each_record((record, time) => {
-    Symbol { kind, code } = record.symbol() else return
-    if kind is :onset { found.push(Unresolved { code, first_time: time }) }
+  for item in @tape.reader() {
+    :event(Symbol { kind, code }) = item.meaning else continue
+    if kind is :onset { found.push(Unresolved { code, first_time: item.time }) }
     if kind is :cleared { found.retain(fault => fault.code != code) }
-  })
+  }
 
   for code in u8(0)..=255 {
     if @is_unresolved(code) and not found.any(fault => fault.code == code) {
@@ -73,35 +73,36 @@ fn Ring.unresolved_faults(self) -> List<Unresolved> {
   found
 }
 
-fn entries_on(tape: Tape) -> List<Entry> {
-  var records = List<Record>(), times = List<Seconds>()
-  tape.each_record((record, time) => {
-    records.push(record)
-    times.push(time)
-  })
+fn entries_for(items: [Item]) -> List<Entry> {
+  var entries = List<Entry>(), rest = items
+  while rest.first() is some(first) {
+    match first.meaning {
+      :event(symbol) => {
+        entries.push(:single(event_of(symbol), first.time))
+        rest = rest[1..]
+      }
+      :header(period, count) => {
+        entries.push(:folded(Fold {
+          sequence: rest[1..=period].map(event_in),
+          repeats: count + 1,
+          first_time: first.time,
+          last_time: rest[period].time,
+        }))
 
-  var entries = List<Entry>(), at = 0
-  while at < records.size {
-    if records[at].period() is some(period) {
-      entries.push(:folded(Fold {
-        sequence: records[at + 1..at + 1 + period].map(event_of),
-        repeats: records[at].count + 1,
-        first_time: times[at],
-        last_time: times[at + period],
-      }))
-
-      at += 1 + period
-    } else {
-      entries.push(:single(event_of(records[at]), times[at]))
-      at += 1
+        rest = rest[1 + period..]
+      }
     }
   }
 
   entries
 }
 
-fn event_of(record: Record) -> Event {
-  symbol = record.symbol() else panic("a header is always followed by a whole repeat")
+fn event_in(item: Item) -> Event {
+  :event(symbol) = item.meaning else panic("a header is always followed by a whole repeat")
+  event_of(symbol)
+}
+
+fn event_of(symbol: Symbol) -> Event {
   match symbol.kind {
     :note => :note(symbol.code)
     :onset | :recurrence => :fault(symbol.code)

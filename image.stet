@@ -93,61 +93,61 @@ fn ring_in(image: [u8]) -> Ring? {
 
 // The detector isn't saved, since the records say all that it knew.
 fn detector_after(tape: Tape) -> Detector {
-  var detector = Detector.new(), header = Record {}, since_header = 0
-  tape.each_record((record, _) => {
-    symbol = record.symbol() else {
-      (header, since_header) = (record, 0)
-      return
+  var detector = Detector.new(), fold_period: Period? = none, awaited = 0
+  for item in tape.reader() {
+    match item.meaning {
+      :header(period, count) => {
+        fold_period = if count < max_count { period } else { none }
+        awaited = period
+      }
+      :event(symbol) => {
+        // A fold whose header was overwritten can leave a long run at the oldest end. It stays
+        // unfolded.
+        if detector.observe(symbol) is not :nothing { detector.restart(none) }
+        if awaited == 1 { detector.restart(fold_period) }
+        if awaited > 0 { awaited -= 1 }
+      }
     }
-
-    // A fold whose header was overwritten can leave a long run at the oldest end. It stays
-    // unfolded.
-    if detector.observe(symbol) is not :nothing { detector.restart(none) }
-    since_header += 1
-    if header.period() == since_header {
-      detector.restart(if header.count < max_count { header.period() } else { none })
-    }
-  })
+  }
 
   detector
 }
 
 // Returns how many events the ring holds, or none if a header isn't followed by a whole repeat.
 fn Ring.count_surviving(self) -> Int? {
-  var count = @carried.codes().size, awaited = 0, is_whole = true
-  @tape.each_record((record, _) => {
-    if record.period() is some(period) {
-      if awaited > 0 { is_whole = false }
+  var count = @carried.codes().size, awaited = 0
+  for item in @tape.reader() {
+    count += item.event_count()
+    if item.meaning is :header(period, _) {
+      if awaited > 0 { return none }
       awaited = period
-      count += Int(record.count) * period
-    } else {
-      if awaited > 0 { awaited -= 1 }
-      count += 1
+    } else if awaited > 0 {
+      awaited -= 1
     }
-  })
+  }
 
-  if is_whole and awaited == 0 { count } else { none }
+  if awaited == 0 { count } else { none }
 }
 
 // Whether each first record that hasn't been cleared is the only one of a fault that's unresolved.
 fn Ring.agrees_on_faults(self) -> Bool {
-  var begun = Faults.new(), agrees = true
+  var begun = Faults.new()
   for code in @carried.codes() {
     if not begun.raise(code) { return false }
   }
 
-  @tape.each_record((record, _) => {
-    Symbol { kind, code } = record.symbol() else return
-    if kind is :onset and not begun.raise(code) { agrees = false }
+  for item in @tape.reader() {
+    :event(Symbol { kind, code }) = item.meaning else continue
+    if kind is :onset and not begun.raise(code) { return false }
     if kind is :cleared {
-      if @carried.codes().has(code) { agrees = false }
+      if @carried.codes().has(code) { return false }
       begun.clear(code)
     }
-  })
+  }
 
   for code in u8(0)..=255 {
     if begun.is_unresolved(code) and not @is_unresolved(code) { return false }
   }
 
-  agrees
+  true
 }

@@ -4,9 +4,9 @@ part proofs/tape
 
 import ./item { Item, event_total, has_symbol, items_of, one_more_item, time_after }
 import ./record {
-  all_read_back, long_gap_comes_first, count_comes_next, are_valid, words_of, words_of_join,
-  records_in, read_backward, reads_backward, only_last_word_ends, Record, Symbol, ends_record,
-  extends_count, gap_in, is_event, symbol_in,
+  Record, Symbol, all_read_back, are_valid, count_comes_next, ends_record, extends_count, gap_in,
+  is_event, long_gap_comes_first, only_last_word_ends, read_backward, reads_backward, records_in,
+  symbol_in, words_of, words_of_join,
 }
 
 // This is what's left of two kilobytes after the rest of a ring's state.
@@ -75,19 +75,51 @@ pub fn Tape.new() -> Tape {
 
 // Returns none unless the words in use are exactly what `push` would write for some records.
 pub fn Tape.restore(words: [u16; word_count], start: Size, size: Size, start_time: u32) -> Tape? {
+  claim never panics
+  claim (result is not none)
+    == (start < word_count and size <= capacity and are_exact(in_use(words, start, size)))
+  claim if result is some(tape) {
+    tape.is_valid()
+      and tape.words == words
+      and tape.start == start
+      and tape.size == size
+      and tape.start_time == start_time
+  }
+
   if start >= word_count or size > capacity { return none }
   tape = Tape { words, start, size, start_time }
 
-  var offset = 0, end_time = start_time, is_exact = true
-  tape.each_record((record, time) => {
-    end_time = time
-    if (record.count == 0) != (record.period() is none) { is_exact = false }
-    record.each_word(word => {
-      if offset < size and tape.word_at(offset) == word { offset += 1 } else { is_exact = false }
-    })
+  var reader = tape.reader(), checked = 0, end_time = start_time
+  spec var done: List<Record> = []
+  while reader.next_record() is some(record) {
+    invariant done + reader.remaining_records() == tape.records() and are_valid(done)
+    invariant 0 <= checked <= size and tape.used()[..checked] == words_of(done)
+    invariant end_time == time_after(items_of(done, start_time), start_time)
+    decreases reader.remaining_records().size
+
+    proof words_around(done, record, reader.remaining_records())
+    if not record.is_valid() { return none }
+    checked = try tape.skip_words_of(record, checked)
+    end_time +%= record.gap
+    proof one_more_record(done, record, start_time)
+    spec done += [record]
+  }
+
+  if checked == size { Tape { ..tape, end_time } } else { none }
+}
+
+// Returns the offset after this record's words, or none if they aren't at `from`.
+fn Tape.skip_words_of(self, record: Record, from: Size) -> Size? {
+  spec end = from + record.words().size
+  claim (result is not none) == (end <= @size and @used()[from..end] == record.words())
+  claim if result is some(after) { after == end }
+
+  var offset = from, is_there = true
+  record.each_word(word => {
+    if offset < @size and @word_at(offset) == word { offset += 1 } else { is_there = false }
   })
 
-  if is_exact and offset == size { Tape { ..tape, end_time } } else { none }
+  if is_there { offset } else { none }
 }
 
 fn Tape.word_at(self, offset: Size) -> u16 {
@@ -244,16 +276,54 @@ simd fn any_is_event(words: [u16], symbol: Symbol) -> Bool {
   words[at..].any(word => is_event(word, symbol))
 }
 
-// Calls visit with each record and its time, oldest first.
-pub fn Tape.each_record(self, visit: fn(Record, u32)) {
-  var record = Record {}, time = @start_time
-  for offset in 0..@size {
-    word = @word_at(offset)
+// Goes through a tape, oldest first.
+pub type Reader { tape: read Tape, offset: Size, time: u32 } where offset <= tape.size
+
+pub fn Tape.reader(self) -> Reader {
+  claim result.remaining() == @items() and result.remaining_records() == @records()
+
+  Reader { tape: self, offset: 0, time: @start_time }
+}
+
+spec fn Reader.remaining_records(self) -> [Record] {
+  records_in(@tape.used()[@offset..], Record {})
+}
+
+pub spec fn Reader.remaining(self) -> [Item] {
+  opaque
+
+  items_of(@remaining_records(), @time)
+}
+
+fn Reader.next_record(edit self) -> Record? {
+  spec before = (old self).remaining_records()
+  claim if result is some(record) {
+    before == [record] + @remaining_records()
+  } else {
+    before.size == 0
+  }
+
+  var record = Record {}
+  while @offset < @tape.size {
+    invariant records_in(@tape.used()[@offset..], record) == before
+
+    word = @tape.word_at(@offset)
+    prove @tape.used()[@offset..][1..] == @tape.used()[@offset + 1..]
+    @offset += 1
     record.absorb(word)
-    if ends_record(word) {
-      time +%= record.gap
-      visit(record, time)
-      record = Record {}
-    }
+    if ends_record(word) { return record }
+  }
+
+  none
+}
+
+pub Reader is Iterator {
+  fn next(edit self) -> Item? {
+    spec before = (old self).remaining()
+    claim if result is some(item) { before == [item] + @remaining() } else { before.size == 0 }
+
+    record = try @next_record()
+    @time +%= record.gap
+    Item { meaning: record.meaning(), time: @time }
   }
 }

@@ -1,10 +1,6 @@
 fn note(code: u8, gap: u32) -> Record { Record.event(Symbol { kind: :note, code }, gap) }
 
-fn Tape.times(self) -> List<u32> {
-  var times = List<u32>()
-  @each_record((_, time) => times.push(time))
-  times
-}
+fn Tape.times(self) -> List<u32> { @reader().map(item => item.time) }
 
 test "records come back from both ends, wherever the circle joins" {
   records = [note(1, 0x8000_0100), Record.header(2, 100_000, 40), note(2, 0), note(3, 7)]

@@ -20,6 +20,13 @@ proof fn one_more_record(records: [Record], record: Record, start_time: u32) {
   one_more_item(records, record, start_time)
 }
 
+proof fn words_around(earlier: [Record], record: Record, later: [Record]) {
+  claim words_of(earlier + [record] + later) == words_of(earlier) + record.words() + words_of(later)
+
+  words_of_join(earlier, [record])
+  words_of_join(earlier + [record], later)
+}
+
 proof fn last_word_ends(records: [Record]) {
   require are_valid(records)
 
