@@ -1,4 +1,8 @@
 // Notices when the latest events repeat. It follows all eight periods at once, in a byte for each.
+
+part proofs/detector
+
+import ./item { Item, ends_in_fold, ends_repeating, ends_unfolded }
 import ./record { Period, Symbol, max_period }
 
 // A run has to be this long before it's folded. By Fine and Wilf's theorem, a run of at least 12
@@ -7,7 +11,17 @@ import ./record { Period, Symbol, max_period }
 const min_run = 12
 
 // Returns how many repeats a new fold has.
-pub fn repeats_to_start(period: Period) -> Size { max(2, min_run.ceil_div(period)) }
+pub fn repeats_to_start(period: Period) -> Size {
+  claim 2 <= result <= min_run and min_run <= result * period <= 2 * max_period
+
+  max(2, min_run.ceil_div(period))
+}
+
+pub spec fn run_to_start(period: Period) -> Int {
+  claim min_run <= result <= 2 * max_period
+
+  period * repeats_to_start(period)
+}
 
 const ones: u64 = 0x0101_0101_0101_0101
 const high_bits: u64 = 0x8080_8080_8080_8080
@@ -41,40 +55,138 @@ pub type Detector {
   fold_period: PeriodByte? = none,
   matched: u8 = 0,
 }
+  // No count gets large enough to spill into the next byte.
+  claim @runs & (0xf0 * ones) == 0 and @matched < max_period
 
-pub fn Detector.new() -> Detector { Detector {} }
+// Whether all that the detector believes about the latest events is true of these items.
+pub spec fn Detector.follows(self, items: [Item]) -> Bool {
+  opaque
+
+  (every period in 1..=max_period {
+    run = Int(byte_at(@runs, period - 1))
+    ends_unfolded(items, run)
+      and ends_repeating(items, run, period)
+      and @recalls_last(items, min(run, period))
+  })
+    and if @fold_period is some(period) {
+      @matched < period and ends_in_fold(items, period, @matched) and @recalls_last(items, period)
+    }
+}
+
+pub spec fn Detector.recalls_last(self, items: [Item], length: Int) -> Bool {
+  0 <= length <= min(items.size, max_period) and every at in items.size - length..items.size {
+    items[at].meaning is :event(symbol) and @recalled(items.size - 1 - at) == bytes_of(symbol)
+  }
+}
+
+// The newest event has an age of 0.
+spec fn Detector.recalled(self, age: Int) -> (u64, u64) {
+  require 0 <= age < max_period
+
+  (byte_at(@kinds, age), byte_at(@codes, age))
+}
+
+spec fn bytes_of(symbol: Symbol) -> (u64, u64) { (u64(Int(symbol.kind)), u64(symbol.code)) }
+
+pub fn Detector.new() -> Detector {
+  claim result.follows([])
+
+  Detector {}
+}
 
 // Takes the next event. The caller has to fold what it finds, or else call `restart`.
 pub fn Detector.observe(edit self, symbol: Symbol) -> Finding {
-  code = u64(symbol.code)
-  kind = u64(Int(symbol.kind))
-  differs = nonzero_bytes((@codes ^ (code * ones)) | (@kinds ^ (kind * ones)))
-  @codes = (@codes <<% 8) | code
-  @kinds = (@kinds <<% 8) | kind
+  claim never panics
+  claim @comes_after(old self, symbol, result)
 
-  // Any `period` events fit that period, so a run that breaks starts again at that length.
-  broken = ((differs & bytes_at_least(@runs, periods)) >> 7) * 0xff
-  @runs = ((@runs + ones) & ~broken) | (periods & broken)
+  differs = @differences(symbol)
+  runs = runs_after(@runs, differs)
+  @remember(symbol)
 
   if @fold_period is some(period) {
-    @matched += 1
-    if (differs >> (8 * period - 1)) & 1 == 1 {
+    if is_marked(differs, period) {
       @fold_period = none
-    } else if @matched == period {
+    } else if @matched + 1 < period {
+      @matched += 1
+    } else {
       @restart(period)
       return :another_repeat(period)
     }
   }
 
-  long_enough = bytes_at_least(@runs, runs_to_start)
-  if long_enough == 0 { return :nothing }
-  shortest = long_enough.trailing_zeros() / 8 + 1
-  @restart(shortest)
-  :new_fold(shortest)
+  if shortest_to_fold(runs) is some(period) {
+    @restart(period)
+    return :new_fold(period)
+  }
+
+  @runs = runs
+  :nothing
+}
+
+// Takes the next event without looking for repeats. The caller has to `restart` before it observes.
+pub fn Detector.remember(edit self, symbol: Symbol) {
+  claim @remembers_after(old self, symbol)
+
+  @codes = shifted_in(@codes, symbol.code)
+  @kinds = shifted_in(@kinds, u8(Int(symbol.kind)))
+}
+
+fn shifted_in(bytes: u64, newest: u8) -> u64 {
+  claim byte_at(result, 0) == newest by bits
+  claim every i in 1..8 { byte_at(result, i) == byte_at(bytes, i - 1) } by bits
+
+  (bytes <<% 8) | u64(newest)
+}
+
+// Marks each period for which the event one period ago wasn't this one.
+fn Detector.differences(self, symbol: Symbol) -> u64 {
+  claim every i in 0..8 {
+    byte_at(result, i) == if @recalled(i) != bytes_of(symbol) { 0x80 } else { 0 }
+  }
+
+  nonzero_bytes((@codes ^ (u64(symbol.code) * ones)) | (@kinds ^ (u64(Int(symbol.kind)) * ones)))
+}
+
+// Any `period` events fit that period, so a run that breaks starts again at that length.
+fn runs_after(runs: u64, differs: u64) -> u64 {
+  proved require runs & (0xf0 * ones) == 0
+  claim result & high_bits == 0 by bits
+  claim every i in 0..8 {
+    byte_at(result, i)
+      == if byte_at(differs, i) >= 0x80 and byte_at(runs, i) > i {
+        u64(i + 1)
+      } else {
+        byte_at(runs, i) + 1
+      }
+  } by bits
+
+  broken = ((differs & bytes_at_least(runs, periods)) >> 7) * 0xff
+  ((runs + ones) & ~broken) | (periods & broken)
+}
+
+fn shortest_to_fold(runs: u64) -> Period? {
+  proved require runs & high_bits == 0
+  claim if result is some(period) { byte_at(runs, period - 1) >= run_to_start(period) }
+  claim every shorter in 1..(result else max_period + 1) {
+    byte_at(runs, shorter - 1) < run_to_start(shorter)
+  }
+
+  claim if result is none { runs & (0xf0 * ones) == 0 }
+
+  long_enough = bytes_at_least(runs, runs_to_start)
+  if long_enough == 0 { none } else { long_enough.trailing_zeros() / 8 + 1 }
+}
+
+fn is_marked(marks: u64, period: Period) -> Bool {
+  claim result == (byte_at(marks, period - 1) >= 0x80)
+
+  (marks >> (8 * period - 1)) & 1 == 1
 }
 
 // Keeps the events so far out of any new fold. Pass a period if they end a fold that may repeat.
 pub fn Detector.restart(edit self, fold_period: Period?) {
+  claim @has_restarted(fold_period)
+
   @runs = 0
   @fold_period = fold_period.map(period => u8(period))
   @matched = 0
@@ -99,4 +211,11 @@ fn bytes_at_least(bytes: u64, limits: u64) -> u64 {
   ((bytes | high_bits) - limits) & high_bits
 }
 
-spec fn byte_at(bytes: u64, i: Int) -> u64 { (bytes >> (8 * i)) & 0xff }
+spec fn byte_at(bytes: u64, i: Int) -> u64 {
+  opaque
+
+  require 0 <= i < 8
+  claim result <= 0xff and (bytes != 0 or result == 0)
+
+  (bytes >> (8 * i)) & 0xff
+}

@@ -1,5 +1,5 @@
 // What a tape holds, whatever words that takes: events and folds' headers, each with its time.
-import ./record { Meaning, Record, Symbol }
+import ./record { Meaning, Period, Record, Symbol, max_count }
 
 pub data Item { meaning: Meaning, time: u32 }
 
@@ -17,6 +17,52 @@ pub spec fn event_total(items: [Item]) -> Int { items.sum(item => item.event_cou
 
 pub spec fn has_symbol(items: [Item], symbol: Symbol) -> Bool {
   any item in items { item.meaning == :event(symbol) }
+}
+
+// How many of the items after this one are its last repeat.
+pub spec fn Item.reach(self) -> Int {
+  if @meaning is :header(period, _) { period } else { 0 }
+}
+
+// Whether each header is followed by a whole repeat, with no header inside it.
+pub spec fn has_whole_folds(items: [Item]) -> Bool {
+  ends_unfolded(items, 0) and folds_are_apart(items)
+}
+
+pub spec fn folds_are_apart(items: [Item]) -> Bool {
+  every later in 0..items.size {
+    every at in 0..later {
+      if items[later].meaning is :header(_, _) { at + items[at].reach() < later }
+    }
+  }
+}
+
+// Whether the last `length` items are events that are in no fold.
+pub spec fn ends_unfolded(items: [Item], length: Int) -> Bool {
+  0 <= length <= items.size and every at, item in items {
+    if item.meaning is :header(period, _) { at + period + length < items.size }
+  }
+}
+
+// Whether each of the last `length` items, after the first `period` of them, repeats the one that's
+// `period` before it.
+pub spec fn ends_repeating(items: [Item], length: Int, period: Period) -> Bool {
+  0 <= length <= items.size and every at in items.size - length + period..items.size {
+    items[at].meaning == items[at - period].meaning
+  }
+}
+
+// Whether the items end with a fold that has room to count, and `matched` events of its next
+// repeat.
+pub spec fn ends_in_fold(items: [Item], period: Period, matched: Int) -> Bool {
+  at = items.size - matched - period - 1
+  matched >= 0
+    and at >= 0
+    and items[at].meaning is :header(its_period, count)
+    and its_period == period
+    and count < max_count
+    and ends_unfolded(items, matched)
+    and ends_repeating(items, period + matched, period)
 }
 
 // Gives each record its time, if the first one's gap counts from `time`.
