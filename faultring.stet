@@ -72,21 +72,9 @@ pub fn Ring.log(edit self, event: Event, time: Seconds) {
     }
   }
 
-  @tape.push(Record.event(symbol, time -% @tape.end_time))
+  folding.append(edit @tape, edit @detector, symbol, time)
   @logged += 1
-  @fold_if_repeating(symbol)
   @overwrite_oldest()
-}
-
-fn Ring.fold_if_repeating(edit self, newest: Symbol) {
-  match @detector.observe(newest) {
-    :nothing => {}
-    :new_fold(period) => folding.start(edit @tape, period, repeats_to_start(period))
-    :another_repeat(period) => {
-      // Once a count is full, further repeats make a new fold.
-      if folding.extend(edit @tape, period) == max_count { @detector.restart(none) }
-    }
-  }
 }
 
 // A record leaves the tape whether or not it's carried, so every pass frees a word.

@@ -1,37 +1,191 @@
 // Rewrites the newest records of a tape as a fold, which is a header and then the last repeat.
-import ./record { Count, Period, Record, max_period }
-import ./tape { Tape }
 
-// The tape has to end with this many repeats of a sequence.
-pub fn start(edit tape: Tape, period: Period, repeats: Size) {
-  before_last_repeat(edit tape, period, (edit earlier) => {
-    var first = Record {}
-    for _ in 0..(repeats - 1) * period { first = earlier.pop() }
-    earlier.push(Record.header(period, u32(repeats - 1), first.gap))
-  })
+part proofs/folding
+
+import ./detector {
+  Detector, finding_is_true, follows_after_restart, repeats_to_start, run_to_start,
+}
+import ./item {
+  Item, ends_in_fold, ends_repeating, ends_unfolded, event_total, has_whole_folds, items_of,
+}
+import ./record { Count, Period, Record, Symbol, are_valid, max_count, max_period, words_of }
+import ./tape { Tape, capacity, size_follows_items, word_count }
+
+// The items from `at` on become a header, with the time of the first, and their last repeat.
+pub spec fn folded(items: [Item], at: Int, period: Period, count: Count) -> [Item] {
+  require 0 <= at < items.size - period
+
+  items[..at]
+    + [Item { meaning: :header(period, count), time: items[at].time }]
+    + items[items.size - period..]
 }
 
-// The tape has to end with a fold and one more repeat of it. Returns the header's new count.
-pub fn extend(edit tape: Tape, period: Period) -> Count {
-  var count = u32(0)
-  before_last_repeat(edit tape, period, (edit earlier) => {
-    for _ in 0..period { _ = earlier.pop() }
-    header = earlier.pop()
-    count = header.count + 1
-    earlier.push(Record { ..header, count })
-  })
-
-  count
+pub spec fn can_start(items: [Item], period: Period) -> Bool {
+  ends_unfolded(items, run_to_start(period)) and ends_repeating(items, run_to_start(period), period)
 }
 
-// Sets the last repeat aside while the records before it are rewritten, and keeps its times.
-inline fn before_last_repeat(edit tape: Tape, period: Period, rewrite: fn(edit Tape)) {
-  var last_repeat = [Record {}; max_period]
-  for index in reverse 0..period { last_repeat[index] = tape.pop() }
-  began_at = tape.end_time +% last_repeat[0].gap
+pub spec fn starts_fold(before: [Item], after: [Item], period: Period) -> Bool {
+  can_start(before, period)
+    and after == folded(
+      before,
+      before.size - run_to_start(period),
+      period,
+      u32(repeats_to_start(period) - 1),
+    )
+}
 
-  rewrite(edit tape)
+pub spec fn extends_fold(before: [Item], after: [Item], period: Period) -> Bool {
+  at = before.size - 2 * period - 1
+  ends_in_fold(before, period, period)
+    and before[at].meaning is :header(_, count)
+    and after == folded(before, at, period, count + 1)
+}
 
-  last_repeat[0].gap = began_at -% tape.end_time
-  for record in last_repeat[..period] { tape.push(record) }
+// Whether the items are unchanged, or else the repeats at their end were folded.
+pub spec fn may_fold_to(before: [Item], after: [Item]) -> Bool {
+  opaque
+
+  after == before or any period in 1..=max_period {
+    starts_fold(before, after, period) or extends_fold(before, after, period)
+  }
+}
+
+// Adds an event, and folds any repeat that it completes. The tape's spare words are always enough.
+pub fn append(edit tape: Tape, edit detector: Detector, symbol: Symbol, time: u32) {
+  proved require tape.is_valid(),
+    not tape.is_overfull(),
+    has_whole_folds(tape.items()),
+    detector.follows(tape.items())
+  spec longer = (old tape).items() + [Item { meaning: :event(symbol), time }]
+  claim never panics
+  claim tape.is_valid() and has_whole_folds(tape.items()) and detector.follows(tape.items())
+  claim may_fold_to(longer, tape.items())
+
+  tape.push(Record.event(symbol, time -% tape.end_time))
+  prove tape.items() == longer and has_whole_folds(longer)
+  finding = detector.observe(symbol)
+  proof finding_is_true(old detector, detector, (old tape).items(), symbol, time, finding)
+  match finding {
+    :nothing => {}
+    :new_fold(period) => {
+      start(edit tape, period)
+      proof fold_is_followed(
+        detector,
+        longer,
+        longer.size - run_to_start(period),
+        period,
+        u32(repeats_to_start(period) - 1),
+      )
+    }
+    :another_repeat(period) => {
+      // Once a count is full, further repeats make a new fold.
+      count = extend(edit tape, period)
+      if count == max_count { detector.restart(none) }
+      proof fold_is_followed(detector, longer, longer.size - 2 * period - 1, period, count)
+    }
+  }
+}
+
+fn start(edit tape: Tape, period: Period) {
+  proved require tape.is_valid(), can_start(tape.items(), period)
+  spec before = (old tape).items()
+  claim never panics
+  claim tape.is_valid() and starts_fold(before, tape.items(), period)
+
+  count = repeats_to_start(period) - 1
+  last_repeat = set_aside(edit tape, period)
+  discard(edit tape, count * period - 1)
+  proof size_follows_items(tape)
+  first = tape.pop()
+  tape.push(Record.header(period, u32(count), first.gap))
+  put_back(edit tape, last_repeat)
+}
+
+// Returns the header's new count. The header may grow by two words and the last repeat's first gap
+// by two, but the repeat that's discarded frees at least one.
+fn extend(edit tape: Tape, period: Period) -> Count {
+  proved require tape.is_valid(),
+    ends_in_fold(tape.items(), period, period),
+    tape.size + 3 <= word_count
+  spec before = (old tape).items()
+  claim never panics
+  claim tape.is_valid() and extends_fold(before, tape.items(), period)
+  claim before[before.size - 2 * period - 1].meaning is :header(_, count) and result == count + 1
+
+  last_repeat = set_aside(edit tape, period)
+  discard(edit tape, period)
+  proof size_follows_items(tape)
+  header = tape.pop()
+  prove header.meaning() == before[before.size - 2 * period - 1].meaning
+  grown = Record.header(period, header.count + 1, header.gap)
+  proof count_takes_two_words(header, grown)
+  tape.push(grown)
+  put_back(edit tape, last_repeat)
+  grown.count
+}
+
+fn discard(edit tape: Tape, count: Size) {
+  proved require tape.is_valid(), count <= tape.items().size
+  spec before = (old tape).items()
+  claim never panics
+  claim tape.is_valid() and tape.items() == before[..before.size - count]
+  claim tape.size <= old tape.size - count
+
+  for _done in 0..count {
+    invariant tape.is_valid() and tape.items() == before[..before.size - _done]
+    invariant tape.size <= old tape.size - _done
+
+    proof size_follows_items(tape)
+    _ = tape.pop()
+  }
+}
+
+// The last repeat, while the records before it are rewritten. Its first gap counts from `time`.
+type Repeat { records: [Record; max_period], period: Period, time: u32 }
+  claim are_valid(@records[..@period])
+
+spec fn Repeat.items(self) -> [Item] { items_of(@records[..@period], @time) }
+spec fn Repeat.word_count(self) -> Int { words_of(@records[..@period]).size }
+
+inline fn set_aside(edit tape: Tape, period: Period) -> Repeat {
+  proved require tape.is_valid(), period <= tape.items().size
+  claim never panics
+  claim tape.is_valid() and result.period == period
+  claim tape.items() + result.items() == (old tape).items()
+  claim tape.size + result.word_count() == old tape.size
+
+  var records = [Record {}; max_period]
+  for index in reverse 0..period {
+    invariant tape.is_valid() and are_valid(records[index..period])
+    invariant tape.items() + items_of(records[index..period], tape.end_time) == (old tape).items()
+    invariant tape.size + words_of(records[index..period]).size == old tape.size
+
+    proof size_follows_items(tape)
+    spec later = records[index + 1..period]
+    records[index] = tape.pop()
+    prove records[index..period][1..] == later
+  }
+
+  Repeat { records, period, time: tape.end_time }
+}
+
+inline fn put_back(edit tape: Tape, repeat: Repeat) {
+  proved require tape.is_valid(), tape.size + repeat.word_count() + 2 <= word_count
+  claim never panics
+  claim tape.is_valid() and tape.items() == (old tape).items() + repeat.items()
+
+  first = repeat.records[0]
+  moved = Record { ..first, gap: repeat.time +% first.gap -% tape.end_time }
+  proof gap_takes_two_words(first, moved)
+  prove repeat.records[..repeat.period][1..] == repeat.records[1..repeat.period]
+  tape.push(moved)
+  for index in 1..repeat.period {
+    spec rest = repeat.records[index..repeat.period]
+
+    invariant tape.is_valid() and tape.size + words_of(rest).size <= word_count
+    invariant tape.items() + items_of(rest, tape.end_time) == (old tape).items() + repeat.items()
+
+    prove repeat.records[index..repeat.period][1..] == repeat.records[index + 1..repeat.period]
+    tape.push(repeat.records[index])
+  }
 }

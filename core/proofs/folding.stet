@@ -1,0 +1,33 @@
+// What folding leaves true.
+
+part of folding
+
+proof fn count_takes_two_words(before: Record, after: Record) {
+  require before.gap == after.gap
+  claim after.words().size <= before.words().size + 2
+}
+
+proof fn gap_takes_two_words(before: Record, after: Record) {
+  require before.count == after.count
+  claim after.words().size <= before.words().size + 2
+}
+
+proof fn fold_is_followed(
+  detector: Detector,
+  items: [Item],
+  at: Int,
+  period: Period,
+  count: Count,
+) {
+  require 0 <= at < items.size - period, has_whole_folds(items)
+  require every earlier in 0..at { earlier + items[earlier].reach() < at }
+  require detector.recalls_last(items, period)
+  require detector.has_restarted(if count < max_count { period } else { none })
+
+  spec after = folded(items, at, period, count)
+  claim has_whole_folds(after) and detector.follows(after)
+
+  prove every later in at + 1..after.size { after[later] == items[items.size - after.size + later] }
+  prove has_whole_folds(after)
+  follows_after_restart(detector, after, if count < max_count { period } else { none })
+}
