@@ -8,6 +8,7 @@ part history, image, report
 
 import crc
 import ./core/carried { Carried, allowance }
+import ./core/carrying
 import ./core/detector { Detector, repeats_to_start }
 import ./core/faults { Faults }
 import ./core/folding
@@ -74,23 +75,7 @@ pub fn Ring.log(edit self, event: Event, time: Seconds) {
 
   folding.append(edit @tape, edit @detector, symbol, time)
   @logged += 1
-  @overwrite_oldest()
-}
-
-// A record leaves the tape whether or not it's carried, so every pass frees a word.
-fn Ring.overwrite_oldest(edit self) {
-  claim @carried.extends(old @carried) and identical(@faults, old @faults)
-
-  while @tape.is_overfull() {
-    decreases @tape.size
-
-    Symbol { kind: :onset, code } = @tape.drop_oldest() else continue
-
-    // Asking whether the fault is unresolved now wouldn't do: it may have been cleared and come
-    // back.
-    was_cleared = @tape.has_event(Symbol { kind: :cleared, code })
-    if not was_cleared { @carried.offer(code, @tape.start_time) }
-  }
+  carrying.overwrite_oldest(edit @tape, edit @carried)
 }
 
 // Returns whether this fault has been logged since it was last cleared.

@@ -20,6 +20,22 @@ pub spec fn Carried.holds(self, code: u8, time: u32) -> Bool {
   any slot in 0..@size { @code_slots[slot] == code and @time_slots[slot] == time }
 }
 
+pub spec fn Carried.is_full(self) -> Bool { @size == allowance }
+
+pub spec fn Carried.time_of(self, code: u8) -> u32? {
+  opaque
+
+  @times()[try @codes().find(code)]
+}
+
+pub spec fn Carried.has_distinct_codes(self) -> Bool {
+  opaque
+
+  every slot in 0..@size {
+    every earlier in 0..slot { @code_slots[earlier] != @code_slots[slot] }
+  }
+}
+
 // Whether this has all the records of an earlier one, in the same slots.
 pub spec fn Carried.extends(self, earlier: Carried) -> Bool {
   earlier.size <= @size and every slot in 0..earlier.size {
@@ -34,6 +50,15 @@ pub fn Carried.offer(edit self, code: u8, time: u32) {
     @codes() == (old self).codes() + [code] and @times() == (old self).times() + [time]
   } else {
     identical(self, old self)
+  }
+
+  claim if (old self).time_of(code) is none and not (old self).is_full() { @time_of(code) == time }
+  claim every other: u8 {
+    other == code or @time_of(other) == (old self).time_of(other)
+  }
+
+  claim if (old self).has_distinct_codes() and (old self).time_of(code) is none {
+    @has_distinct_codes()
   }
 
   if @size == allowance { return }
@@ -57,6 +82,11 @@ pub fn Carried.release(edit self, code: u8) {
     every time: u32 {
       if other != code and (old self).holds(other, time) { @holds(other, time) }
     }
+  }
+
+  claim if (old self).has_distinct_codes() { @has_distinct_codes() and @time_of(code) is none }
+  claim every other: u8 {
+    other == code or @time_of(other) == (old self).time_of(other)
   }
 
   slot = @codes().find(code) else return
