@@ -8,13 +8,17 @@ part history, image, report
 
 import crc
 import ./core/carried { Carried, allowance }
-import ./core/carrying
-import ./core/detector { Detector, repeats_to_start }
+import ./core/carrying { faults_agree, standing, surviving_total }
+import ./core/detector {
+  Detector, finding_is_true, follows_after_overwriting, follows_after_restart, recalls_one_more,
+}
 import ./core/faults { Faults }
 import ./core/folding
-import ./core/item { Item }
+import ./core/item {
+  Item, event_total, has_whole_folds, folds_are_apart, ends_unfolded, ends_in_fold,
+}
 import ./core/record { Period, Record, Symbol, max_count }
-import ./core/tape { Tape, word_count }
+import ./core/tape { Tape, size_follows_items, word_count }
 
 // Notes and faults are numbered separately, so note 5 has nothing to do with fault 5.
 pub type Event =
@@ -32,8 +36,21 @@ pub type Ring {
   detector: Detector,
   pub readonly logged: Int,  // how many events have ever been logged
 }
+  // These hold for a ring that was loaded too, whatever its image was.
+  claim @tape.is_valid() and not @tape.is_overfull() and has_whole_folds(@tape.items())
+  claim @detector.follows(@tape.items())
+  claim faults_agree(@faults, @carried, @tape.items())
+  claim surviving_total(@carried, @tape.items()) <= @logged
+
+// The time of this fault's first record since it was last cleared, if the ring still has it. This
+// is the time that `history` gives.
+pub spec fn Ring.first_time(self, code: u8) -> Seconds? {
+  standing(@carried, @tape.items(), code).time()
+}
 
 pub fn Ring.new() -> Ring {
+  claim never panics
+
   Ring {
     tape: Tape.new(),
     faults: Faults.new(),
@@ -47,6 +64,21 @@ pub fn Ring.new() -> Ring {
 pub fn Ring.log(edit self, event: Event, time: Seconds) {
   claim terminates
   claim never allocates
+  claim never panics except [count_is_full]
+  claim @logged == old @logged + 1
+
+  // A fault's first record is kept, with its time, until the fault is cleared. It can only be lost
+  // while the allowance is full, and then no later occurrence takes its place.
+  claim every code: u8 {
+    if event == :cleared(code) {
+      @first_time(code) is none
+    } else if event == :fault(code) and not (old self).is_unresolved(code) {
+      @first_time(code) == time or (@first_time(code) is none and @carried.is_full())
+    } else {
+      @first_time(code) == (old self).first_time(code)
+        or (@first_time(code) is none and @carried.is_full())
+    }
+  }
 
   // A record that's being carried stays, with its time, unless this event clears its fault.
   claim every code: u8 {
@@ -63,19 +95,47 @@ pub fn Ring.log(edit self, event: Event, time: Seconds) {
       == (event == :fault(code) or ((old self).is_unresolved(code) and event != :cleared(code)))
   }
 
-  symbol = match event {
+  symbol = track_faults(edit @faults, edit @carried, event)
+  spec longer = @tape.items() + [Item { meaning: :event(symbol), time }]
+  folding.append(edit @tape, edit @detector, symbol, time)
+  spec folded = @tape.items()
+  proof folding.folding_keeps_total(longer, folded)
+  prove every code: u8 {
+    standing(@carried, folded, code)
+      == if symbol == Symbol { kind: :onset, code } {
+        :on_tape(time)
+      } else if event == :cleared(code) {
+        :absent
+      } else {
+        standing(old @carried, (old @tape).items(), code)
+      }
+  } by {
+    carrying.event_changes_standing(old @carried, @carried, (old @tape).items(), symbol, time, code)
+    carrying.folding_keeps_standing(@carried, longer, folded, code)
+  }
+
+  @logged = @logged.checked_add(1) else count_is_full()
+  carrying.overwrite_oldest(edit @tape, edit @carried)
+  proof size_follows_items(@tape)
+  proof if @tape.items() != folded {
+    follows_after_overwriting(@detector, folded, folded.size - @tape.items().size)
+  }
+}
+
+// At a million events a second, this is 290,000 years away.
+fn count_is_full() -> never { panic("2^63 events have been logged") }
+
+// Returns the event as it's written on the tape, where a fault's first occurrence is marked.
+inline fn track_faults(edit faults: Faults, edit carried: Carried, event: Event) -> Symbol {
+  match event {
     :note(code) => Symbol { kind: :note, code }
-    :fault(code) => Symbol { kind: if @faults.raise(code) { :onset } else { :recurrence }, code }
+    :fault(code) => Symbol { kind: if faults.raise(code) { :onset } else { :recurrence }, code }
     :cleared(code) => {
-      @faults.clear(code)
-      @carried.release(code)
+      faults.clear(code)
+      carried.release(code)
       Symbol { kind: :cleared, code }
     }
   }
-
-  folding.append(edit @tape, edit @detector, symbol, time)
-  @logged += 1
-  carrying.overwrite_oldest(edit @tape, edit @carried)
 }
 
 // Returns whether this fault has been logged since it was last cleared.

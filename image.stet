@@ -33,6 +33,7 @@ BadImage is Shown {
 }
 
 pub fn Ring.save(self) -> [u8; image_size] {
+  claim never panics
   claim never allocates
 
   var image = [u8(0); image_size]
@@ -52,16 +53,14 @@ pub fn Ring.save(self) -> [u8; image_size] {
 
 // Returns the ring that was saved, which carries on just as it would have, even in mid-sequence.
 pub fn Ring.load(image: [u8]) -> Ring fails BadImage {
+  claim never panics
   claim never allocates
 
   if image.size != image_size { fail :wrong_size(image.size) }
   if not image.starts_with(magic) { fail :not_a_ring }
   if image.load_le32(checksum_at) != checksum_of(image) { fail :bad_checksum }
 
-  ring = ring_in(image) else fail :inconsistent
-  surviving = ring.count_surviving() else fail :inconsistent
-  if surviving > ring.logged or not ring.agrees_on_faults() { fail :inconsistent }
-  ring
+  ring_in(image) else fail :inconsistent
 }
 
 fn checksum_of(image: [u8]) -> u32 {
@@ -70,7 +69,7 @@ fn checksum_of(image: [u8]) -> u32 {
   crc.crc32(0, image[logged_at..])
 }
 
-// Returns none if a field is out of range.
+// Returns none if a field is out of range, or the fields contradict each other.
 fn ring_in(image: [u8]) -> Ring? {
   require image.size == image_size
 
@@ -88,24 +87,59 @@ fn ring_in(image: [u8]) -> Ring? {
   // No real count passes 2^56, and one that did might overflow at a later event.
   logged = try Size.of(image.load_le64(logged_at))
   faults = Faults.restore(image[unresolved_at..carried_codes_at])
+  surviving = carried.codes().size + try count_events(tape)
+  if surviving > logged or not agree_on_faults(faults, carried, tape) { return none }
   Ring { detector: detector_after(tape), tape, faults, carried, logged }
 }
 
 // The detector isn't saved, since the records say all that it knew.
 fn detector_after(tape: Tape) -> Detector {
-  var detector = Detector.new(), fold_period: Period? = none, awaited = 0
-  for item in tape.reader() {
+  proved require has_whole_folds(tape.items())
+  spec items = tape.items()
+  claim result.follows(items)
+
+  var detector = Detector.new(), reader = tape.reader()
+  spec var done = 0
+  while reader.next() is some(item) {
+    invariant 0 <= done <= items.size and reader.remaining() == items[done..]
+    invariant detector.follows(items[..done]) and ends_unfolded(items[..done], 0)
+    decreases items.size - done
+
+    prove items[..done + 1] == items[..done] + [item]
     match item.meaning {
-      :header(period, count) => {
-        fold_period = if count < max_count { period } else { none }
-        awaited = period
-      }
       :event(symbol) => {
+        spec before = detector
+        finding = detector.observe(symbol)
+        proof finding_is_true(before, detector, items[..done], symbol, item.time, finding)
+        spec done += 1
+
         // A fold whose header was overwritten can leave a long run at the oldest end. It stays
         // unfolded.
-        if detector.observe(symbol) is not :nothing { detector.restart(none) }
-        if awaited == 1 { detector.restart(fold_period) }
-        if awaited > 0 { awaited -= 1 }
+        if finding is not :nothing {
+          detector.restart(none)
+          proof follows_after_restart(detector, items[..done], none)
+        }
+      }
+      :header(period, count) => {
+        prove items[done] == item and done + period < items.size
+        spec done += 1
+        for _seen in 0..period {
+          invariant reader.remaining() == items[done + _seen..]
+          invariant detector.recalls_last(items[..done + _seen], _seen)
+
+          prove items[done + _seen].meaning is :event(_)
+          Item { meaning: :event(symbol), time: _time } = reader.next() else never
+          spec before = detector
+          detector.remember(symbol)
+          proof recalls_one_more(before, detector, items[..done + _seen], symbol, _time, _seen)
+          prove items[..done + _seen + 1] == items[..done + _seen] + [items[done + _seen]]
+        }
+
+        spec done += period
+        fold_period: Period? = if count < max_count { period } else { none }
+        detector.restart(fold_period)
+        prove ends_unfolded(items[..done], 0)
+        proof follows_after_restart(detector, items[..done], fold_period)
       }
     }
   }
@@ -113,40 +147,91 @@ fn detector_after(tape: Tape) -> Detector {
   detector
 }
 
-// Returns how many events the ring holds, or none if a header isn't followed by a whole repeat.
-fn Ring.count_surviving(self) -> Int? {
-  var count = @carried.codes().size, awaited = 0
-  for item in @tape.reader() {
+// Returns how many events the tape holds, or none if a header isn't followed by a whole repeat.
+fn count_events(tape: Tape) -> Int? {
+  proved require tape.is_valid()
+  spec items = tape.items()
+  claim never panics
+  claim (result is not none) == has_whole_folds(items)
+  claim if result is some(count) { count == event_total(items) and 0 <= count < 1 << 40 }
+
+  proof size_follows_items(tape)
+  var count = 0, awaited = 0
+  spec var done = 0
+  spec var header_at = 0
+  for item in tape.reader() {
+    invariant 0 <= done <= items.size and _rest.remaining() == items[done..]
+    invariant count == event_total(items[..done]) and 0 <= count <= done << 29
+    invariant folds_are_apart(items[..done])
+    invariant awaited >= 0 and every at in 0..done { at + items[at].reach() < done + awaited }
+    invariant awaited == 0
+      or (0 <= header_at < done and header_at + items[header_at].reach() + 1 == done + awaited)
+
+    prove item == items[done]
     count += item.event_count()
     if item.meaning is :header(period, _) {
       if awaited > 0 { return none }
       awaited = period
+      spec header_at = done
     } else if awaited > 0 {
       awaited -= 1
     }
+
+    spec done += 1
   }
 
   if awaited == 0 { count } else { none }
 }
 
-// Whether each first record that hasn't been cleared is the only one of a fault that's unresolved.
-fn Ring.agrees_on_faults(self) -> Bool {
+fn agree_on_faults(faults: Faults, carried: Carried, tape: Tape) -> Bool {
+  claim result == faults_agree(faults, carried, tape.items())
+
   var begun = Faults.new()
-  for code in @carried.codes() {
+  for _slot, code in carried.codes() {
+    invariant every other: u8 {
+      begun.is_unresolved(other) == carried.codes()[.._slot].has(other)
+    }
+
+    invariant every slot in 0.._slot { not carried.codes()[..slot].has(carried.codes()[slot]) }
+
     if not begun.raise(code) { return false }
   }
 
-  for item in @tape.reader() {
+  prove carried.has_distinct_codes()
+  spec var done: List<Item> = []
+  for item in tape.reader() {
+    invariant done + _rest.remaining() == tape.items()
+    invariant every other: u8 {
+      standing(carried, done, other) is not :conflict
+        and (standing(carried, done, other) is not :absent) == begun.is_unresolved(other)
+        and (standing(carried, done, other) is :carried(_)) == carried.codes().has(other)
+    }
+
+    prove every other: u8 {
+      standing(carried, done + [item], other)
+        == standing(carried, done, other).after_item(item, other)
+    } by {
+      carrying.one_more_standing(carried, done, item, other)
+    }
+
+    spec done += [item]
     :event(Symbol { kind, code }) = item.meaning else continue
+    prove tape.items() == done + tape.items()[done.size..]
+    proof carrying.after_join(standing(carried, [], code), done, tape.items()[done.size..], code)
     if kind is :onset and not begun.raise(code) { return false }
     if kind is :cleared {
-      if @carried.codes().has(code) { return false }
+      if carried.codes().has(code) { return false }
       begun.clear(code)
     }
   }
 
-  for code in u8(0)..=255 {
-    if begun.is_unresolved(code) and not @is_unresolved(code) { return false }
+  prove done == tape.items()
+  for code in 0..256 {
+    invariant every other: u8 {
+      other >= code or not begun.is_unresolved(other) or faults.is_unresolved(other)
+    }
+
+    if begun.is_unresolved(u8(code)) and not faults.is_unresolved(u8(code)) { return false }
   }
 
   true

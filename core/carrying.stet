@@ -33,6 +33,7 @@ pub spec fn Standing.after_item(self, item: Item, code: u8) -> Standing {
 
 pub spec fn Standing.after(self, items: [Item], code: u8) -> Standing {
   claim if self is :conflict { result is :conflict }
+  claim if result is :carried(_) { result == self }
 
   first = items.first() else return self
   @after_item(first, code).after(items[1..], code)

@@ -11,6 +11,13 @@ pub proof fn after_join(start: Standing, a: [Item], b: [Item], code: u8) {
   }
 }
 
+pub proof fn one_more_standing(carried: Carried, items: [Item], item: Item, code: u8) {
+  claim standing(carried, items + [item], code)
+    == standing(carried, items, code).after_item(item, code)
+
+  after_join(standing(carried, [], code), items, [item], code)
+}
+
 // A first record is either cleared, and makes no difference, or else is the fault's last word.
 proof fn after_first_record(time: u32, later: [Item], code: u8) {
   require Standing.on_tape(time).after(later, code) is not :conflict
@@ -133,4 +140,27 @@ pub proof fn folding_keeps_standing(carried: Carried, before: [Item], after: [It
       fold_keeps_standing(start, before, at, at + 1, period, 2, count + 1, code)
     }
   }
+}
+
+// `released` is what's carried once the event has freed any slot.
+pub proof fn event_changes_standing(
+  carried: Carried,
+  released: Carried,
+  items: [Item],
+  symbol: Symbol,
+  time: u32,
+  code: u8,
+) {
+  spec before = standing(carried, items, code)
+  spec is_onset = symbol == Symbol { kind: :onset, code }
+  spec is_clearing = symbol == Symbol { kind: :cleared, code }
+
+  require before is not :conflict, before is :absent or not is_onset
+  require released.time_of(code) == if is_clearing { none } else { carried.time_of(code) }
+
+  claim standing(released, items + [Item { meaning: :event(symbol), time }], code)
+    == if is_onset { :on_tape(time) } else if is_clearing { :absent } else { before }
+
+  one_more_standing(released, items, Item { meaning: :event(symbol), time }, code)
+  if carried.time_of(code) is some(first_time) { after_carried(first_time, items, code) }
 }

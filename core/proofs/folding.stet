@@ -31,3 +31,31 @@ proof fn fold_is_followed(
   prove has_whole_folds(after)
   follows_after_restart(detector, after, if count < max_count { period } else { none })
 }
+
+proof fn events_count_once(items: [Item]) {
+  require every item in items { item.meaning is :event(_) }
+  claim event_total(items) == items.size
+}
+
+pub proof fn folding_keeps_total(before: [Item], after: [Item]) {
+  require may_fold_to(before, after), has_whole_folds(before)
+  claim event_total(after) == event_total(before)
+
+  prove every period in 1..=max_period {
+    if starts_fold(before, after, period) { event_total(after) == event_total(before) }
+  } by {
+    at = before.size - run_to_start(period)
+    events_count_once(before[at..])
+    events_count_once(before[before.size - period..])
+    prove before == before[..at] + before[at..]
+  }
+
+  prove every period in 1..=max_period {
+    if extends_fold(before, after, period) { event_total(after) == event_total(before) }
+  } by {
+    at = before.size - 2 * period - 1
+    events_count_once(before[at + 1..])
+    events_count_once(before[before.size - period..])
+    prove before == before[..at] + [before[at]] + before[at + 1..]
+  }
+}
