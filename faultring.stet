@@ -4,7 +4,7 @@
 
 pub module
 
-part history, image, report
+part history, image, report, proofs/history
 
 import crc
 import ./core/carried { Carried, allowance }

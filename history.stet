@@ -25,7 +25,24 @@ pub data Fold {
   last_time: Seconds,   // of the last event of the last repeat
 }
 
+// The events that this entry stands for, in order.
+pub spec fn Entry.events(self) -> [Event] {
+  match self {
+    :carried(code, _) => [:fault(code)]
+    :single(event, _) => [event]
+    :folded(fold) => repeated(fold.sequence, fold.repeats)
+  }
+}
+
+spec fn repeated(sequence: [Event], repeats: Int) -> [Event] {
+  claim result.size == max(repeats, 0) * sequence.size
+
+  if repeats <= 0 { [] } else { repeated(sequence, repeats - 1) + sequence }
+}
+
 pub fn Entry.event_count(self) -> Size {
+  claim result == @events().size
+
   match self {
     :carried(_, _) | :single(_, _) => 1
     :folded(fold) => fold.repeats * fold.sequence.size
@@ -44,27 +61,74 @@ pub fn Entry.expand(self, visit: fn(Event)) {
 }
 
 pub fn Ring.history(self) -> History {
-  var entries = List<Entry>()
-  for slot, code in @carried.codes() { entries.push(:carried(code, @carried.times()[slot])) }
-  entries.append(entries_for(@tape.reader().list()))
+  claim never panics
+  claim terminates
+  claim result.entries == @carried_as_entries() + entries_of(@tape.items())
+  claim result.overwritten >= 0
+  claim result.overwritten + result.entries.sum(entry => entry.events().size) == @logged
 
-  overwritten = @logged - entries.sum(entry => entry.event_count())
+  // Each unresolved fault is listed once, with the time of its first record, and no other fault is.
+  claim every code: u8 {
+    listed(result.unresolved, code)
+      == if @is_unresolved(code) {
+        [Unresolved { code, first_time: @first_time(code) }]
+      } else {
+        []
+      }
+  }
+
+  var entries = List<Entry>()
+  for slot, code in @carried.codes() {
+    invariant entries == @carried_as_entries()[..slot]
+      and entries.sum(entry => entry.events().size) == slot
+
+    entries.push(:carried(code, @carried.times()[slot]))
+  }
+
+  entries.append(entries_for(@tape.reader().list()))
+  proof entries_keep_total(@tape.items())
+
+  overwritten = @logged - @carried.codes().size - (count_events(@tape) else never)
   History { entries, overwritten, unresolved: @unresolved_faults() }
 }
 
+spec fn Ring.carried_as_entries(self) -> [Entry] {
+  range_list(0, @carried.codes().size)
+    .map(slot => Entry.carried(@carried.codes()[slot], @carried.times()[slot]))
+}
+
+// All that a list says about one fault.
+pub spec fn listed(faults: [Unresolved], code: u8) -> [Unresolved] {
+  faults.filter(fault => fault.code == code)
+}
+
+spec fn listing_of(code: u8, first_time: Seconds?) -> [Unresolved] {
+  if first_time is none { [] } else { [Unresolved { code, first_time }] }
+}
+
 fn Ring.unresolved_faults(self) -> List<Unresolved> {
-  var found = List<Unresolved>()
-  for slot, code in @carried.codes() {
-    found.push(Unresolved { code, first_time: @carried.times()[slot] })
+  claim every code: u8 {
+    listed(result, code)
+      == if @is_unresolved(code) {
+        [Unresolved { code, first_time: @first_time(code) }]
+      } else {
+        []
+      }
   }
 
-  for item in @tape.reader() {
-    :event(Symbol { kind, code }) = item.meaning else continue
-    if kind is :onset { found.push(Unresolved { code, first_time: item.time }) }
-    if kind is :cleared { found.retain(fault => fault.code != code) }
-  }
+  var found = @first_records()
+  for number in 0..256 {
+    invariant every code: u8 {
+      listed(found, code)
+        == if code < number and @is_unresolved(code) {
+          [Unresolved { code, first_time: @first_time(code) }]
+        } else {
+          listing_of(code, @first_time(code))
+        }
+    }
 
-  for code in u8(0)..=255 {
+    code = u8(number)
+    prove found.any(fault => fault.code == code) == (listed(found, code).size > 0)
     if @is_unresolved(code) and not found.any(fault => fault.code == code) {
       found.push(Unresolved { code, first_time: none })
     }
@@ -73,9 +137,55 @@ fn Ring.unresolved_faults(self) -> List<Unresolved> {
   found
 }
 
+fn Ring.first_records(self) -> List<Unresolved> {
+  claim every code: u8 { listed(result, code) == listing_of(code, @first_time(code)) }
+
+  var found = List<Unresolved>()
+  for slot, code in @carried.codes() {
+    invariant every other: u8 {
+      listed(found, other)
+        == if @carried.codes()[..slot].has(other) {
+          listing_of(other, @carried.time_of(other))
+        } else {
+          []
+        }
+    }
+
+    prove not @carried.codes()[..slot].has(code)
+      and @carried.time_of(code) == @carried.times()[slot]
+    found.push(Unresolved { code, first_time: @carried.times()[slot] })
+  }
+
+  spec var done: List<Item> = []
+  for item in @tape.reader() {
+    invariant done + _rest.remaining() == @tape.items()
+    invariant every other: u8 {
+      listed(found, other) == listing_of(other, standing(@carried, done, other).time())
+    }
+
+    proof carrying.standings_go_on(@carried, @tape.items(), done, item)
+    spec done += [item]
+    :event(Symbol { kind, code }) = item.meaning else continue
+    if kind is :onset { found.push(Unresolved { code, first_time: item.time }) }
+    if kind is :cleared {
+      proof others_stay_listed(found, code)
+      found.retain(fault => fault.code != code)
+    }
+  }
+
+  found
+}
+
 fn entries_for(items: [Item]) -> List<Entry> {
+  proved require has_whole_folds(items)
+  claim never panics
+  claim result == entries_of(items)
+
   var entries = List<Entry>(), rest = items
   while rest.first() is some(first) {
+    invariant has_whole_folds(rest) and entries + entries_of(rest) == entries_of(items)
+
+    proof first_entry_is_whole(rest)
     match first.meaning {
       :event(symbol) => {
         entries.push(:single(event_of(symbol), first.time))
@@ -98,7 +208,9 @@ fn entries_for(items: [Item]) -> List<Entry> {
 }
 
 fn event_in(item: Item) -> Event {
-  :event(symbol) = item.meaning else panic("a header is always followed by a whole repeat")
+  require item.meaning is :event(_)
+
+  :event(symbol) = item.meaning else never
   event_of(symbol)
 }
 

@@ -207,17 +207,9 @@ fn agree_on_faults(faults: Faults, carried: Carried, tape: Tape) -> Bool {
         and (standing(carried, done, other) is :carried(_)) == carried.codes().has(other)
     }
 
-    prove every other: u8 {
-      standing(carried, done + [item], other)
-        == standing(carried, done, other).after_item(item, other)
-    } by {
-      carrying.one_more_standing(carried, done, item, other)
-    }
-
+    proof carrying.standings_go_on(carried, tape.items(), done, item)
     spec done += [item]
     :event(Symbol { kind, code }) = item.meaning else continue
-    prove tape.items() == done + tape.items()[done.size..]
-    proof carrying.after_join(standing(carried, [], code), done, tape.items()[done.size..], code)
     if kind is :onset and not begun.raise(code) { return false }
     if kind is :cleared {
       if carried.codes().has(code) { return false }

@@ -2,7 +2,7 @@
 
 part of carrying
 
-pub proof fn after_join(start: Standing, a: [Item], b: [Item], code: u8) {
+proof fn after_join(start: Standing, a: [Item], b: [Item], code: u8) {
   claim start.after(a + b, code) == start.after(a, code).after(b, code)
 
   if a.first() is some(first) {
@@ -11,11 +11,25 @@ pub proof fn after_join(start: Standing, a: [Item], b: [Item], code: u8) {
   }
 }
 
-pub proof fn one_more_standing(carried: Carried, items: [Item], item: Item, code: u8) {
+proof fn one_more_standing(carried: Carried, items: [Item], item: Item, code: u8) {
   claim standing(carried, items + [item], code)
     == standing(carried, items, code).after_item(item, code)
 
   after_join(standing(carried, [], code), items, [item], code)
+}
+
+// One pass of a loop over the items. A conflict is never undone by those that are left.
+pub proof fn standings_go_on(carried: Carried, items: [Item], done: [Item], item: Item) {
+  require (done + [item]).is_prefix_of(items)
+  claim every code: u8 {
+    now = standing(carried, done + [item], code)
+    now == standing(carried, done, code).after_item(item, code)
+      and (now is not :conflict or standing(carried, items, code) is :conflict)
+  } by {
+    one_more_standing(carried, done, item, code)
+    prove items == done + [item] + items[done.size + 1..]
+    after_join(standing(carried, [], code), done + [item], items[done.size + 1..], code)
+  }
 }
 
 // A first record is either cleared, and makes no difference, or else is the fault's last word.
@@ -37,7 +51,7 @@ proof fn after_first_record(time: u32, later: [Item], code: u8) {
 }
 
 // The tape has neither a first record nor a clearing of a fault that's carried.
-pub proof fn after_carried(time: u32, items: [Item], code: u8) {
+proof fn after_carried(time: u32, items: [Item], code: u8) {
   claim if Standing.carried(time).after(items, code) is not :conflict {
     Standing.carried(time).after(items, code) == :carried(time)
       and Standing.absent.after(items, code) is :absent

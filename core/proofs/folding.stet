@@ -32,7 +32,7 @@ proof fn fold_is_followed(
   follows_after_restart(detector, after, if count < max_count { period } else { none })
 }
 
-proof fn events_count_once(items: [Item]) {
+pub proof fn events_count_once(items: [Item]) {
   require every item in items { item.meaning is :event(_) }
   claim event_total(items) == items.size
 }
