@@ -4,20 +4,21 @@
 
 pub module
 
-part history, image, report, proofs/history
+part history, image, report, truth, proofs/expansion, proofs/history
 
 import crc
 import ./core/carried { Carried, allowance }
 import ./core/carrying { faults_agree, standing, surviving_total }
 import ./core/detector {
   Detector, finding_is_true, follows_after_overwriting, follows_after_restart, recalls_one_more,
+  repeats_to_start, run_to_start,
 }
 import ./core/faults { Faults }
 import ./core/folding
 import ./core/item {
-  Item, event_total, has_whole_folds, folds_are_apart, ends_unfolded, ends_in_fold,
+  Item, event_total, has_whole_folds, folds_are_apart, ends_unfolded, ends_in_fold, ends_repeating,
 }
-import ./core/record { Period, Record, Symbol, max_count }
+import ./core/record { Count, Period, Record, Symbol, max_count, max_period }
 import ./core/tape { Tape, size_follows_items, word_count }
 
 // Notes and faults are numbered separately, so note 5 has nothing to do with fault 5.
@@ -50,6 +51,7 @@ pub spec fn Ring.first_time(self, code: u8) -> Seconds? {
 
 pub fn Ring.new() -> Ring {
   claim never panics
+  claim result.has_logged([])
 
   Ring {
     tape: Tape.new(),
@@ -66,6 +68,9 @@ pub fn Ring.log(edit self, event: Event, time: Seconds) {
   claim never allocates
   claim never panics except [count_is_full]
   claim @logged == old @logged + 1
+  claim every log: List<Logged> {
+    if (old self).has_logged(log) { @has_logged(log + [Logged { event, time }]) }
+  }
 
   // A fault's first record is kept, with its time, until the fault is cleared. It can only be lost
   // while the allowance is full, and then no later occurrence takes its place.
@@ -119,6 +124,12 @@ pub fn Ring.log(edit self, event: Event, time: Seconds) {
   proof size_follows_items(@tape)
   proof if @tape.items() != folded {
     follows_after_overwriting(@detector, folded, folded.size - @tape.items().size)
+  }
+
+  prove every log: List<Logged> {
+    if (old self).has_logged(log) { @has_logged(log + [Logged { event, time }]) }
+  } by {
+    logging_tells((old @tape).items(), symbol, time, folded, @tape.items(), log)
   }
 }
 

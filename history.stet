@@ -67,6 +67,14 @@ pub fn Ring.history(self) -> History {
   claim result.overwritten >= 0
   claim result.overwritten + result.entries.sum(entry => entry.events().size) == @logged
 
+  // Every fold expands to exactly the events that were logged, between the real times.
+  claim every log: List<Logged> {
+    if @has_logged(log) { result.is_end_of(log) }
+  } by {
+    entries_cover(@tape.items(), log, log.size - event_total(@tape.items()))
+    carried_come_first(@carried_as_entries(), entries_of(@tape.items()), log, result.overwritten)
+  }
+
   // Each unresolved fault is listed once, with the time of its first record, and no other fault is.
   claim every code: u8 {
     listed(result.unresolved, code)
