@@ -4,7 +4,7 @@
 
 pub module
 
-part history, image, report, truth, proofs/expansion, proofs/history
+part history, image, report, truth, proofs/expansion, proofs/firsts, proofs/history
 
 import crc
 import ./core/carried { Carried, allowance }
@@ -16,7 +16,8 @@ import ./core/detector {
 import ./core/faults { Faults }
 import ./core/folding
 import ./core/item {
-  Item, event_total, has_whole_folds, folds_are_apart, ends_unfolded, ends_in_fold, ends_repeating,
+  Item, event_total, has_symbol, has_whole_folds, folds_are_apart, ends_unfolded, ends_in_fold,
+  ends_repeating,
 }
 import ./core/record { Count, Period, Record, Symbol, max_count, max_period }
 import ./core/tape { Tape, size_follows_items, word_count }
@@ -104,6 +105,7 @@ pub fn Ring.log(edit self, event: Event, time: Seconds) {
   spec longer = @tape.items() + [Item { meaning: :event(symbol), time }]
   folding.append(edit @tape, edit @detector, symbol, time)
   spec folded = @tape.items()
+  spec released = @carried.codes()
   proof folding.folding_keeps_total(longer, folded)
   prove every code: u8 {
     standing(@carried, folded, code)
@@ -130,6 +132,17 @@ pub fn Ring.log(edit self, event: Event, time: Seconds) {
     if (old self).has_logged(log) { @has_logged(log + [Logged { event, time }]) }
   } by {
     logging_tells((old @tape).items(), symbol, time, folded, @tape.items(), log)
+    newest = Logged { event, time }
+    from = log.size - event_total((old @tape).items())
+    release_keeps_order((old @carried).codes(), released, log, newest, from)
+    lost = folded.size - @tape.items().size
+    carrying_keeps_order(released, folded, lost, log + [newest], from)
+    prove (log + [newest])[..log.size] == log
+    prove every code: u8 {
+      knows_fault(log + [newest], code, @is_unresolved(code), @first_time(code))
+    } by {
+      prove knows_fault(log, code, (old self).is_unresolved(code), (old self).first_time(code))
+    }
   }
 }
 

@@ -75,6 +75,13 @@ pub fn Ring.history(self) -> History {
     carried_come_first(@carried_as_entries(), entries_of(@tape.items()), log, result.overwritten)
   }
 
+  // The carried records are real first occurrences, in the order that they happened.
+  claim every log: List<Logged> {
+    if @has_logged(log) { result.carries_from(log) }
+  } by {
+    carried_are_true(self, result, log)
+  }
+
   // Each unresolved fault is listed once, with the time of its first record, and no other fault is.
   claim every code: u8 {
     listed(result.unresolved, code)
@@ -83,6 +90,10 @@ pub fn Ring.history(self) -> History {
       } else {
         []
       }
+  }
+
+  claim every log: List<Logged> {
+    if @has_logged(log) { result.lists_faults_of(log) }
   }
 
   var entries = List<Entry>()

@@ -24,10 +24,58 @@ spec fn Entry.stands_for(self, run: [Logged]) -> Bool {
   }
 }
 
+// Where the log has this fault's first occurrence since it was last cleared. It's none unless the
+// fault is unresolved.
+pub spec fn began_at(log: [Logged], code: u8) -> Int? {
+  claim if result is some(at) { 0 <= at < log.size and log[at].event == :fault(code) }
+
+  newest = try log.last()
+  earlier = began_at(log[..log.size - 1], code)
+  if newest.event == :cleared(code) { return none }
+  if newest.event == :fault(code) and earlier is none { log.size - 1 } else { earlier }
+}
+
+// Whether just the log's unresolved faults are listed, once each, and any time is when one began.
+pub spec fn History.lists_faults_of(self, log: [Logged]) -> Bool {
+  every code: u8 {
+    found = listed(@unresolved, code)
+    if began_at(log, code) is some(at) {
+      found.size == 1 and (found[0].first_time is none or found[0].first_time == log[at].time)
+    } else {
+      found.size == 0
+    }
+  }
+}
+
+// Whether each carried entry is where an unresolved fault began, and they're in the log's order,
+// before all the other entries.
+pub spec fn History.carries_from(self, log: [Logged]) -> Bool {
+  carried = @entries.count(entry => entry is :carried(_, _))
+  every slot in 0..carried {
+    @entries[slot] is :carried(code, time)
+      and began_at(log, code) is some(at)
+      and log[at].time == time
+      and at < @overwritten + carried
+      and every earlier in 0..slot {
+        @entries[earlier] is :carried(other, _) and began_before(log, other, at)
+      }
+  }
+}
+
+spec fn began_before(log: [Logged], code: u8, limit: Int) -> Bool {
+  began_at(log, code) is some(at) and at < limit
+}
+
 // Whether this could be the ring's full log. `new`, `log` and `history` say all that a caller
 // needs.
 pub spec fn Ring.has_logged(self, log: [Logged]) -> Bool {
   opaque
 
-  @logged == log.size and tell(@tape.items(), log, log.size - event_total(@tape.items()))
+  from = log.size - event_total(@tape.items())
+  @logged == log.size
+    and tell(@tape.items(), log, from)
+    and began_in_order(@carried.codes(), log, from)
+    and every code: u8 {
+      knows_fault(log, code, @is_unresolved(code), @first_time(code))
+    }
 }

@@ -2,7 +2,7 @@
 
 part proofs/carrying
 
-import ./carried { Carried }
+import ./carried { Carried, allowance }
 import ./detector { repeats_to_start, run_to_start }
 import ./faults { Faults }
 import ./folding { extends_fold, folded, may_fold_to, starts_fold }
@@ -63,6 +63,18 @@ pub spec fn survives(before: Standing, after: Standing, carried: Carried) -> Boo
       and (after == :carried(time) or (after is :absent and carried.is_full())))
 }
 
+// Which faults are carried once the oldest `lost` items have been overwritten.
+pub spec fn codes_after(codes: [u8], items: [Item], lost: Int) -> [u8] {
+  if not (0 < lost <= items.size) { return codes }
+  earlier = codes_after(codes, items, lost - 1)
+  :event(Symbol { kind: :onset, code }) = items[lost - 1].meaning else return earlier
+  if earlier.size == allowance or has_symbol(items[lost..], Symbol { kind: :cleared, code }) {
+    earlier
+  } else {
+    earlier + [code]
+  }
+}
+
 // How many events the ring still holds.
 pub spec fn surviving_total(carried: Carried, items: [Item]) -> Int {
   carried.codes().size + event_total(items)
@@ -76,6 +88,8 @@ pub fn overwrite_oldest(edit tape: Tape, edit carried: Carried) {
   claim tape.is_valid() and min(old tape.size, capacity - 2) <= tape.size <= capacity
   claim is_end_of(tape.items(), before) and (tape.items() == before or tape.size >= capacity - 2)
   claim surviving_total(carried, tape.items()) <= surviving_total(old carried, before)
+  claim carried.codes()
+    == codes_after((old carried).codes(), before, before.size - tape.items().size)
   claim carried.extends(old carried) and carried.has_distinct_codes()
   claim every code: u8 {
     survives(standing(old carried, before, code), standing(carried, tape.items(), code), carried)
@@ -86,6 +100,8 @@ pub fn overwrite_oldest(edit tape: Tape, edit carried: Carried) {
     invariant is_end_of(tape.items(), before)
       and (tape.items() == before or tape.size >= capacity - 2)
     invariant surviving_total(carried, tape.items()) <= surviving_total(old carried, before)
+    invariant carried.codes()
+      == codes_after((old carried).codes(), before, before.size - tape.items().size)
     invariant carried.extends(old carried) and carried.has_distinct_codes()
     invariant every code: u8 {
       survives(standing(old carried, before, code), standing(carried, tape.items(), code), carried)
@@ -107,6 +123,8 @@ inline fn free_oldest(edit tape: Tape, edit carried: Carried) {
   claim tape.is_valid() and old tape.size - 3 <= tape.size < old tape.size
   claim is_end_of(tape.items(), before)
   claim surviving_total(carried, tape.items()) <= surviving_total(old carried, before)
+  claim carried.codes()
+    == codes_after((old carried).codes(), before, before.size - tape.items().size)
   claim carried.extends(old carried) and carried.has_distinct_codes()
   claim every code: u8 {
     survives(standing(old carried, before, code), standing(carried, tape.items(), code), carried)

@@ -7,6 +7,7 @@ spec fn tells(item: Item, log: [Logged], from: Int) -> Bool {
   to = from + item.event_count()
   0 <= from < to + item.reach() <= log.size and log[from].time == item.time and match item.meaning {
     :event(symbol) => log[from].event == event_of(symbol)
+      and (symbol.kind is not :onset or began_at(log[..from], symbol.code) is none)
     :header(period, _) => has_period(log, from, to, period)
   }
 }
@@ -35,6 +36,8 @@ proof fn tell_in_parts(a: [Item], b: [Item], log: [Logged], from: Int) {
 proof fn tell_longer_log(items: [Item], log: [Logged], from: Int, newest: Logged) {
   require tell(items, log, from)
   claim tell(items, log + [newest], from)
+
+  prove if items.size > 0 { (log + [newest])[..from] == log[..from] }
 
   if items.first() is some(first) {
     tell_longer_log(items[1..], log, from + first.event_count(), newest)
@@ -131,11 +134,13 @@ proof fn logging_tells(
   spec from = log.size - event_total(before)
 
   require tell(before, log, from), has_whole_folds(longer)
+  require symbol.kind is not :onset or began_at(log, symbol.code) is none
   require folding.may_fold_to(longer, folded), carrying.is_end_of(after, folded)
 
   claim tell(folded, full, from) and from + event_total(folded) == full.size
   claim tell(after, full, full.size - event_total(after))
 
+  prove full[..log.size] == log
   tell_longer_log(before, log, from, Logged { event: event_of(symbol), time })
   tell_in_parts(before, [Item { meaning: :event(symbol), time }], full, from)
   folding_tells(longer, folded, full, from)

@@ -51,7 +51,7 @@ proof fn after_first_record(time: u32, later: [Item], code: u8) {
 }
 
 // The tape has neither a first record nor a clearing of a fault that's carried.
-proof fn after_carried(time: u32, items: [Item], code: u8) {
+pub proof fn after_carried(time: u32, items: [Item], code: u8) {
   claim if Standing.carried(time).after(items, code) is not :conflict {
     Standing.carried(time).after(items, code) == :carried(time)
       and Standing.absent.after(items, code) is :absent
