@@ -32,9 +32,61 @@ BadImage is Shown {
   }
 }
 
+pub spec fn Ring.is_saved_in(self, image: [u8]) -> Bool {
+  image.size == image_size
+    and image.load_le64(logged_at) == @logged
+    and image.load_le32(start_time_at) == @tape.start_time
+    and image.load_le16(start_at) == @tape.start
+    and image.load_le16(size_at) == @tape.size
+    and image[unresolved_at..carried_codes_at] == @faults.unresolved
+    and has_carried(image, @carried)
+    and has_words(image, @tape.words)
+}
+
+spec fn has_carried(image: [u8], carried: Carried) -> Bool {
+  image.size == image_size
+    and image[carried_count_at] == carried.codes().size
+    and every slot in 0..carried.codes().size {
+      image[carried_codes_at + slot] == carried.codes()[slot]
+        and image.load_le32(carried_times_at + 4 * slot) == carried.times()[slot]
+    }
+}
+
+spec fn has_words(image: [u8], words: [u16; word_count]) -> Bool {
+  image.size == image_size
+    and every index in 0..word_count { image.load_le16(words_at + 2 * index) == words[index] }
+}
+
+// This leaves out the detector, and whatever is in a slot that's free.
+pub spec fn Ring.has_contents_of(self, other: Ring) -> Bool {
+  identical(@tape, other.tape)
+    and identical(@faults, other.faults)
+    and @logged == other.logged
+    and @carried.codes() == other.carried.codes()
+    and @carried.times() == other.carried.times()
+}
+
+pub proof fn contents_say_all(ring: Ring, other: Ring) {
+  require ring.has_contents_of(other)
+  claim ring.history().entries == other.history().entries
+  claim every code: u8 {
+    ring.first_time(code) == other.first_time(code)
+      and ring.is_unresolved(code) == other.is_unresolved(code)
+  }
+
+  claim every log: List<Logged> { ring.has_logged(log) == other.has_logged(log) }
+}
+
+pub spec fn is_intact(image: [u8]) -> Bool {
+  image.size == image_size
+    and image.starts_with(magic)
+    and image.load_le32(checksum_at) == checksum_of(image)
+}
+
 pub fn Ring.save(self) -> [u8; image_size] {
   claim never panics
   claim never allocates
+  claim is_intact(result) and @is_saved_in(result)
 
   var image = [u8(0); image_size]
   image[..checksum_at].copy_from(magic)
@@ -43,18 +95,52 @@ pub fn Ring.save(self) -> [u8; image_size] {
   image.store_le16(start_at, u16(@tape.start))
   image.store_le16(size_at, u16(@tape.size))
   image[unresolved_at..carried_codes_at].copy_from(@faults.unresolved)
-  for slot, code in @carried.codes() { image[carried_codes_at + slot] = code }
-  for slot, time in @carried.times() { image.store_le32(carried_times_at + 4 * slot, time) }
-  image[carried_count_at] = u8(@carried.codes().size)
-  for index, word in @tape.words { image.store_le16(words_at + 2 * index, word) }
+  store_carried(edit image, @carried)
+  store_words(edit image, @tape.words)
   image.store_le32(checksum_at, checksum_of(image))
   image
+}
+
+fn store_carried(edit image: [u8; image_size], carried: Carried) {
+  claim has_carried(image, carried)
+  claim every at in 0..carried_codes_at { image[at] == old image[at] }
+
+  for slot, time in carried.times() {
+    invariant every at in 0..carried_codes_at { image[at] == old image[at] }
+    invariant every done in 0..slot {
+      image.load_le32(carried_times_at + 4 * done) == carried.times()[done]
+    }
+
+    image.store_le32(carried_times_at + 4 * slot, time)
+  }
+
+  image[carried_codes_at..carried_codes_at + carried.codes().size].copy_from(carried.codes())
+  image[carried_count_at] = u8(carried.codes().size)
+}
+
+fn store_words(edit image: [u8; image_size], words: [u16; word_count]) {
+  claim has_words(image, words)
+  claim every at in 0..words_at { image[at] == old image[at] }
+
+  for index, word in words {
+    invariant every at in 0..words_at { image[at] == old image[at] }
+    invariant every done in 0..index { image.load_le16(words_at + 2 * done) == words[done] }
+
+    image.store_le16(words_at + 2 * index, word)
+  }
 }
 
 // Returns the ring that was saved, which carries on just as it would have, even in mid-sequence.
 pub fn Ring.load(image: [u8]) -> Ring fails BadImage {
   claim never panics
   claim never allocates
+  claim terminates
+  claim if succeeds { is_intact(image) and result.is_saved_in(image) }
+  claim every saved: Ring {
+    if is_intact(image) and saved.is_saved_in(image) and saved.logged <= 1 << 56 {
+      succeeds and result.has_contents_of(saved)
+    }
+  }
 
   if image.size != image_size { fail :wrong_size(image.size) }
   if not image.starts_with(magic) { fail :not_a_ring }
@@ -72,17 +158,16 @@ fn checksum_of(image: [u8]) -> u32 {
 // Returns none if a field is out of range, or the fields contradict each other.
 fn ring_in(image: [u8]) -> Ring? {
   require image.size == image_size
-
-  var words = [u16(0); word_count]
-  for index in 0..word_count { words[index] = image.load_le16(words_at + 2 * index) }
-  (start, size) = (image.load_le16(start_at), image.load_le16(size_at))
-  tape = try Tape.restore(words, start, size, image.load_le32(start_time_at))
-
-  var carried = Carried.new()
-  if image[carried_count_at] > allowance { return none }
-  for slot in 0..Int(image[carried_count_at]) {
-    carried.offer(image[carried_codes_at + slot], image.load_le32(carried_times_at + 4 * slot))
+  claim if result is some(ring) { ring.is_saved_in(image) }
+  claim every saved: Ring {
+    if saved.is_saved_in(image) and saved.logged <= 1 << 56 {
+      result is some(ring) and ring.has_contents_of(saved)
+    }
   }
+
+  (start, size) = (image.load_le16(start_at), image.load_le16(size_at))
+  tape = try Tape.restore(words_in(image), start, size, image.load_le32(start_time_at))
+  carried = try carried_in(image)
 
   // No real count passes 2^56, and one that did might overflow at a later event.
   logged = try Size.of(image.load_le64(logged_at))
@@ -90,6 +175,37 @@ fn ring_in(image: [u8]) -> Ring? {
   surviving = carried.codes().size + try count_events(tape)
   if surviving > logged or not agree_on_faults(faults, carried, tape) { return none }
   Ring { detector: detector_after(tape), tape, faults, carried, logged }
+}
+
+fn words_in(image: [u8]) -> [u16; word_count] {
+  require image.size == image_size
+  claim has_words(image, result)
+  claim every saved: Ring {
+    if has_words(image, saved.tape.words) { result == saved.tape.words }
+  }
+
+  var words = [u16(0); word_count]
+  for index in 0..word_count { words[index] = image.load_le16(words_at + 2 * index) }
+  words
+}
+
+fn carried_in(image: [u8]) -> Carried? {
+  require image.size == image_size
+  claim (result is none) == (image[carried_count_at] > allowance)
+  claim if result is some(carried) { has_carried(image, carried) }
+
+  if image[carried_count_at] > allowance { return none }
+  var carried = Carried.new()
+  for slot in 0..Int(image[carried_count_at]) {
+    invariant carried.codes().size == slot and every done in 0..slot {
+      image[carried_codes_at + done] == carried.codes()[done]
+        and image.load_le32(carried_times_at + 4 * done) == carried.times()[done]
+    }
+
+    carried.offer(image[carried_codes_at + slot], image.load_le32(carried_times_at + 4 * slot))
+  }
+
+  carried
 }
 
 // The detector isn't saved, since the records say all that it knew.
