@@ -4,7 +4,7 @@
 
 pub module
 
-part history, image, report, truth, proofs/expansion, proofs/firsts, proofs/history
+part history, image, report, truth, proofs/expansion, proofs/firsts, proofs/history, proofs/logging
 
 import crc
 import ./core/carried { Carried, allowance }
@@ -20,7 +20,7 @@ import ./core/item {
   ends_repeating,
 }
 import ./core/record { Count, Period, Record, Symbol, max_count, max_period }
-import ./core/tape { Tape, size_follows_items, word_count }
+import ./core/tape { Tape, capacity, size_follows_items, word_count }
 
 // Notes and faults are numbered separately, so note 5 has nothing to do with fault 5.
 pub type Event =
@@ -50,6 +50,11 @@ pub spec fn Ring.first_time(self, code: u8) -> Seconds? {
   standing(@carried, @tape.items(), code).time()
 }
 
+pub spec fn Ring.unresolved_count(self) -> Int { @faults.count_below(256) }
+
+// How many of the latest events the ring has, leaving out those that are carried.
+pub spec fn Ring.recent_count(self) -> Int { event_total(@tape.items()) }
+
 pub fn Ring.new() -> Ring {
   claim never panics
   claim result.has_logged([])
@@ -69,20 +74,25 @@ pub fn Ring.log(edit self, event: Event, time: Seconds) {
   claim never allocates
   claim never panics except [count_is_full]
   claim @logged == old @logged + 1
+
+  // The new event is kept, however many records are carried. So are the 306 before it, at least.
+  claim @recent_count() >= min((old self).recent_count() + 1, 307)
+
+  // The ring stays true to the full log, as truth.stet defines that.
   claim every log: List<Logged> {
     if (old self).has_logged(log) { @has_logged(log + [Logged { event, time }]) }
   }
 
   // A fault's first record is kept, with its time, until the fault is cleared. It can only be lost
-  // while the allowance is full, and then no later occurrence takes its place.
+  // while there are more faults than slots, and then no later occurrence takes its place.
   claim every code: u8 {
     if event == :cleared(code) {
       @first_time(code) is none
     } else if event == :fault(code) and not (old self).is_unresolved(code) {
-      @first_time(code) == time or (@first_time(code) is none and @carried.is_full())
+      @first_time(code) == time
     } else {
       @first_time(code) == (old self).first_time(code)
-        or (@first_time(code) is none and @carried.is_full())
+        or (@first_time(code) is none and @carried.is_full() and @unresolved_count() > allowance)
     }
   }
 
@@ -102,47 +112,16 @@ pub fn Ring.log(edit self, event: Event, time: Seconds) {
   }
 
   symbol = track_faults(edit @faults, edit @carried, event)
-  spec longer = @tape.items() + [Item { meaning: :event(symbol), time }]
   folding.append(edit @tape, edit @detector, symbol, time)
-  spec folded = @tape.items()
-  spec released = @carried.codes()
-  proof folding.folding_keeps_total(longer, folded)
-  prove every code: u8 {
-    standing(@carried, folded, code)
-      == if symbol == Symbol { kind: :onset, code } {
-        :on_tape(time)
-      } else if event == :cleared(code) {
-        :absent
-      } else {
-        standing(old @carried, (old @tape).items(), code)
-      }
-  } by {
-    carrying.event_changes_standing(old @carried, @carried, (old @tape).items(), symbol, time, code)
-    carrying.folding_keeps_standing(@carried, longer, folded, code)
-  }
+  spec step = Appended { symbol, time, carried: @carried, items: @tape.items() }
+  proof appending_keeps_standing(old self, step)
 
   @logged = @logged.checked_add(1) else count_is_full()
   carrying.overwrite_oldest(edit @tape, edit @carried)
-  proof size_follows_items(@tape)
-  proof if @tape.items() != folded {
-    follows_after_overwriting(@detector, folded, folded.size - @tape.items().size)
-  }
-
-  prove every log: List<Logged> {
-    if (old self).has_logged(log) { @has_logged(log + [Logged { event, time }]) }
-  } by {
-    logging_tells((old @tape).items(), symbol, time, folded, @tape.items(), log)
-    newest = Logged { event, time }
-    from = log.size - event_total((old @tape).items())
-    release_keeps_order((old @carried).codes(), released, log, newest, from)
-    lost = folded.size - @tape.items().size
-    carrying_keeps_order(released, folded, lost, log + [newest], from)
-    prove (log + [newest])[..log.size] == log
-    prove every code: u8 {
-      knows_fault(log + [newest], code, @is_unresolved(code), @first_time(code))
-    } by {
-      prove knows_fault(log, code, (old self).is_unresolved(code), (old self).first_time(code))
-    }
+  proof {
+    overwriting_keeps_newest(step, @tape, @carried, @detector)
+    carrying.full_slots_are_outnumbered(@faults, @carried, @tape.items())
+    logging_stays_true(old self, step, self)
   }
 }
 

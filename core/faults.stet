@@ -18,6 +18,10 @@ fn bit_of(code: u8) -> u8 { u8(1) << (code % 8) }
 
 pub fn Faults.is_unresolved(self, code: u8) -> Bool { (@unresolved[code / 8] & bit_of(code)) != 0 }
 
+pub spec fn Faults.count_below(self, limit: Int) -> Int {
+  range_list(0, limit).count(code => @is_unresolved(u8.wrap(code)))
+}
+
 // Returns true if this is the fault's first occurrence since it was last cleared.
 pub fn Faults.raise(edit self, code: u8) -> Bool {
   claim result == not (old self).is_unresolved(code)

@@ -60,6 +60,7 @@ pub fn append(edit tape: Tape, edit detector: Detector, symbol: Symbol, time: u3
   claim never panics
   claim tape.is_valid() and has_whole_folds(tape.items()) and detector.follows(tape.items())
   claim may_fold_to(longer, tape.items())
+  claim tape.items().last() == Item { meaning: :event(symbol), time }
 
   tape.push(Record.event(symbol, time -% tape.end_time))
   prove tape.items() == longer and has_whole_folds(longer)

@@ -11,7 +11,7 @@ proof fn after_join(start: Standing, a: [Item], b: [Item], code: u8) {
   }
 }
 
-proof fn one_more_standing(carried: Carried, items: [Item], item: Item, code: u8) {
+pub proof fn one_more_standing(carried: Carried, items: [Item], item: Item, code: u8) {
   claim standing(carried, items + [item], code)
     == standing(carried, items, code).after_item(item, code)
 
@@ -177,4 +177,54 @@ pub proof fn event_changes_standing(
 
   one_more_standing(released, items, Item { meaning: :event(symbol), time }, code)
   if carried.time_of(code) is some(first_time) { after_carried(first_time, items, code) }
+}
+
+proof fn distinct_codes_are_counted(faults: Faults, codes: [u8], limit: Int) {
+  require 0 <= limit <= 256
+  require every code: u8 {
+    codes.count_of(code) <= if faults.is_unresolved(code) { 1 } else { 0 }
+  }
+
+  decreases limit
+  claim codes.count(code => code < limit) <= faults.count_below(limit)
+
+  if limit > 0 {
+    distinct_codes_are_counted(faults, codes, limit - 1)
+    prove codes.count(code => code < limit)
+      == codes.count(code => code < limit - 1) + codes.count_of(u8(limit - 1))
+  }
+}
+
+proof fn distinct_codes_come_once(codes: [u8]) {
+  require every slot in 0..codes.size { not codes[..slot].has(codes[slot]) }
+  claim every code: u8 { codes.count_of(code) <= 1 }
+
+  if codes.size > 0 { distinct_codes_come_once(codes[..codes.size - 1]) }
+}
+
+proof fn one_fault_has_no_slot(faults: Faults, carried: Carried, items: [Item], code: u8) {
+  require faults_agree(faults, carried, items), carried.is_full()
+  require faults.is_unresolved(code), standing(carried, items, code) is :absent
+  claim faults.count_below(256) > allowance
+
+  prove every other in carried.codes() { other != code and faults.is_unresolved(other) } by {
+    after_carried(carried.time_of(other) else 0, items, other)
+  }
+
+  distinct_codes_come_once(carried.codes() + [code])
+  distinct_codes_are_counted(faults, carried.codes() + [code], 256)
+}
+
+// No slot is wasted, so a fault only finds them all taken if there are more faults than slots.
+pub proof fn full_slots_are_outnumbered(faults: Faults, carried: Carried, items: [Item]) {
+  require faults_agree(faults, carried, items)
+  claim every code: u8 {
+    if carried.is_full()
+        and faults.is_unresolved(code)
+        and standing(carried, items, code) is :absent {
+      faults.count_below(256) > allowance
+    }
+  } by {
+    one_fault_has_no_slot(faults, carried, items, code)
+  }
 }
