@@ -66,6 +66,7 @@ pub fn Ring.history(self) -> History {
   claim result.entries == @carried_as_entries() + entries_of(@tape.items())
   claim result.overwritten >= 0
   claim result.overwritten + result.entries.sum(entry => entry.events().size) == @logged
+  claim result.recent_count() == @recent_count() by { none_is_carried(@tape.items()) }
 
   // Every fold expands to exactly the events that were logged, between the real times.
   claim every log: List<Logged> {

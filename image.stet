@@ -135,7 +135,10 @@ pub fn Ring.load(image: [u8]) -> Ring fails BadImage {
   claim never panics
   claim never allocates
   claim terminates
-  claim if succeeds { is_intact(image) and result.is_saved_in(image) }
+  claim if succeeds {
+    is_intact(image) and result.is_saved_in(image) and result.logged <= 1 << 56
+  }
+
   claim every saved: Ring {
     if is_intact(image) and saved.is_saved_in(image) and saved.logged <= 1 << 56 {
       succeeds and result.has_contents_of(saved)
@@ -158,7 +161,7 @@ fn checksum_of(image: [u8]) -> u32 {
 // Returns none if a field is out of range, or the fields contradict each other.
 fn ring_in(image: [u8]) -> Ring? {
   require image.size == image_size
-  claim if result is some(ring) { ring.is_saved_in(image) }
+  claim if result is some(ring) { ring.is_saved_in(image) and ring.logged <= 1 << 56 }
   claim every saved: Ring {
     if saved.is_saved_in(image) and saved.logged <= 1 << 56 {
       result is some(ring) and ring.has_contents_of(saved)

@@ -1,6 +1,56 @@
 // Laws about several calls. This file is only here for its proofs.
 import ./core/record { Count, Period, Record, Symbol }
-import ./faultring { Entry, Event, Logged, Ring, listed }
+import ./faultring { Entry, Event, History, Logged, Ring, Seconds, count_unresolved, listed }
+
+// An event, after which the appliance may save its ring, lose power and load it again.
+pub data Step { event: Event, time: Seconds, restarts: Bool }
+
+// The rules of NOTES.md, for any life of an appliance. truth.stet defines the terms.
+pub fn history_after(steps: [Step]) -> History {
+  spec log = steps.map(step => Logged { event: step.event, time: step.time })
+  claim never panics
+  claim succeeds and result.is_end_of(log) and result.recent_count() >= min(log.size, 307)
+  claim succeeds and result.lists_faults_of(log) and result.carries_from(log)
+  claim if every n in 0..=log.size { count_unresolved(log[..n]) <= 16 } {
+    succeeds and every fault in result.unresolved { fault.first_time is not none }
+  }
+
+  var ring = Ring.new()
+  for _done, step in steps {
+    invariant ring.has_logged(log[.._done])
+      and ring.logged == _done
+      and ring.recent_count() >= min(_done, 307)
+    invariant if every n in 0..=log.size { count_unresolved(log[..n]) <= 16 } {
+      every code: u8 {
+        not ring.is_unresolved(code) or ring.first_time(code) is not none
+      }
+    }
+
+    ring.log(step.event, step.time)
+    prove log[.._done + 1] == log[.._done] + [Logged { event: step.event, time: step.time }]
+    proof faultring.faults_follow_log(ring, log[.._done + 1])
+    if step.restarts { ring = reloaded(ring) }
+  }
+
+  history = ring.history()
+  prove every fault in history.unresolved { listed(history.unresolved, fault.code).has(fault) }
+  history
+}
+
+// Whatever an image holds, it's refused, or else can be logged to, saved and printed.
+pub fn report_after(image: [u8], steps: [Step]) -> Text {
+  claim never panics
+
+  var ring = Ring.load(image)
+  for _done, step in steps {
+    invariant ring.logged <= (1 << 56) + _done
+
+    ring.log(step.event, step.time)
+    if step.restarts { ring = Ring.load(ring.save()) }
+  }
+
+  "{ring.history()}"
+}
 
 // An event's kind, code and gap come back exactly as they were written.
 pub fn event_reads_back(symbol: Symbol, gap: u32) -> Bool {
@@ -37,7 +87,9 @@ pub fn reloaded(ring: Ring) -> Ring {
       and result.logged == ring.logged
       and result.history().entries == ring.history().entries
       and (every code: u8 {
-        listed(result.history().unresolved, code) == listed(ring.history().unresolved, code)
+        result.first_time(code) == ring.first_time(code)
+          and result.is_unresolved(code) == ring.is_unresolved(code)
+          and listed(result.history().unresolved, code) == listed(ring.history().unresolved, code)
       })
       and every log: List<Logged> { result.has_logged(log) == ring.has_logged(log) }
   }

@@ -8,6 +8,11 @@ pub spec data Logged { event: Event, time: Seconds }
 // counted as overwritten.
 pub spec fn History.is_end_of(self, log: [Logged]) -> Bool { cover(@entries, log, @overwritten) }
 
+// How many events the entries stand for, leaving out those that are carried.
+pub spec fn History.recent_count(self) -> Int {
+  @entries.sum(entry => entry.events().size) - @entries.count(entry => entry is :carried(_, _))
+}
+
 spec fn cover(entries: [Entry], log: [Logged], from: Int) -> Bool {
   first = entries.first() else return from == log.size
   to = from + first.events().size
@@ -33,6 +38,10 @@ pub spec fn began_at(log: [Logged], code: u8) -> Int? {
   earlier = began_at(log[..log.size - 1], code)
   if newest.event == :cleared(code) { return none }
   if newest.event == :fault(code) and earlier is none { log.size - 1 } else { earlier }
+}
+
+pub spec fn count_unresolved(log: [Logged]) -> Int {
+  range_list(0, 256).count(code => began_at(log, u8.wrap(code)) is not none)
 }
 
 // Whether just the log's unresolved faults are listed, once each, and any time is when one began.
@@ -78,4 +87,15 @@ pub spec fn Ring.has_logged(self, log: [Logged]) -> Bool {
     and every code: u8 {
       knows_fault(log, code, @is_unresolved(code), @first_time(code))
     }
+}
+
+pub proof fn faults_follow_log(ring: Ring, log: [Logged]) {
+  require ring.has_logged(log)
+  claim ring.logged == log.size and ring.unresolved_count() == count_unresolved(log)
+
+  prove every code: u8 {
+    ring.is_unresolved(code) == (began_at(log, code) is not none)
+  } by {
+    prove knows_fault(log, code, ring.is_unresolved(code), ring.first_time(code))
+  }
 }
