@@ -99,6 +99,23 @@ pub fn Detector.observe(edit self, symbol: Symbol) -> Finding {
   claim never panics
   claim @comes_after(old self, symbol, result)
 
+  // It misses nothing. An event that fits the newest fold goes on with it, and otherwise a run is
+  // found as soon as it's long enough, at its shortest period.
+  claim if old @fold_period is some(period)
+      and (old self).recalled(period - 1) == bytes_of(symbol) {
+    if old @matched + 1 >= period {
+      result == :another_repeat(period)
+    } else {
+      result is :new_fold(_) or @fold_period == period
+    }
+  }
+
+  claim every period in 1..=max_period {
+    if (old self).run_after(symbol, period) >= run_to_start(period) {
+      result is :another_repeat(_) or (result is :new_fold(found) and found <= period)
+    }
+  }
+
   differs = @differences(symbol)
   runs = runs_after(@runs, differs)
   @remember(symbol)

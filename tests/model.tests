@@ -1,5 +1,6 @@
 // Compares the ring with a plain version that's made of lists, and with the full log.
 import faultring { Entry, Event, Fold, History, Ring, Seconds, Unresolved }
+import random
 import ./workload { Stamped }
 
 data Logged { number: Size, event: Event, is_first: Bool, time: Seconds, gap: Seconds }
@@ -215,6 +216,28 @@ test "a full ring agrees with the model as a fold passes 32,768 repeats, and is 
   }
 
   expect not pair.ring.history().entries.any(entry => entry is :folded(_))
+}
+
+test "a sequence that repeats for months pushes out only a few events" (seed: u64) {
+  set_time_limit(120s)
+  var rng = random.new(seed)
+  for period in 1..=8 {
+    sequence = List.filled_by(period, _ => {
+      code = u8(rng.below(256))
+      [Event.note(code), :fault(code), :cleared(code)][rng.below(3)]
+    })
+
+    var ring = Ring.new(), time = Seconds(0)
+    for index in 0..922 { ring.log(:note(u8(index % 251)), time) }
+    for index in 0..3000 {
+      time += u32(rng.below(7200))
+      ring.log(sequence[index % period], time)
+    }
+
+    // A first repeat may stand alone, before at most 15 more events, and each takes two words. The
+    // header takes three, and the long gap after it one more.
+    expect ring.history().overwritten <= 2 * (period + 15) + 4
+  }
 }
 
 // This knows nothing of when the ring folds or overwrites, so it can't share a mistake about that.
