@@ -205,7 +205,6 @@ fn entries_for(items: [Item]) -> List<Entry> {
   while rest.first() is some(first) {
     invariant has_whole_folds(rest) and entries + entries_of(rest) == entries_of(items)
 
-    proof first_entry_is_whole(rest)
     match first.meaning {
       :event(symbol) => {
         entries.push(:single(event_of(symbol), first.time))

@@ -106,7 +106,6 @@ fn store_carried(edit image: [u8; image_size], carried: Carried) {
   claim every at in 0..carried_codes_at { image[at] == old image[at] }
 
   for slot, time in carried.times() {
-    invariant every at in 0..carried_codes_at { image[at] == old image[at] }
     invariant every done in 0..slot {
       image.load_le32(carried_times_at + 4 * done) == carried.times()[done]
     }
@@ -122,12 +121,7 @@ fn store_words(edit image: [u8; image_size], words: [u16; word_count]) {
   claim has_words(image, words)
   claim every at in 0..words_at { image[at] == old image[at] }
 
-  for index, word in words {
-    invariant every at in 0..words_at { image[at] == old image[at] }
-    invariant every done in 0..index { image.load_le16(words_at + 2 * done) == words[done] }
-
-    image.store_le16(words_at + 2 * index, word)
-  }
+  for index, word in words { image.store_le16(words_at + 2 * index, word) }
 }
 
 // Returns the ring that was saved, which carries on just as it would have, even in mid-sequence.
@@ -200,11 +194,6 @@ fn carried_in(image: [u8]) -> Carried? {
   if image[carried_count_at] > allowance { return none }
   var carried = Carried.new()
   for slot in 0..Int(image[carried_count_at]) {
-    invariant carried.codes().size == slot and every done in 0..slot {
-      image[carried_codes_at + done] == carried.codes()[done]
-        and image.load_le32(carried_times_at + 4 * done) == carried.times()[done]
-    }
-
     carried.offer(image[carried_codes_at + slot], image.load_le32(carried_times_at + 4 * slot))
   }
 
@@ -224,7 +213,6 @@ fn detector_after(tape: Tape) -> Detector {
     invariant detector.follows(items[..done]) and ends_unfolded(items[..done], 0)
     decreases items.size - done
 
-    prove items[..done + 1] == items[..done] + [item]
     match item.meaning {
       :event(symbol) => {
         spec before = detector
@@ -234,31 +222,21 @@ fn detector_after(tape: Tape) -> Detector {
 
         // A fold whose header was overwritten can leave a long run at the oldest end. It stays
         // unfolded.
-        if finding is not :nothing {
-          detector.restart(none)
-          proof follows_after_restart(detector, items[..done], none)
-        }
+        if finding is not :nothing { detector.restart(none) }
       }
       :header(period, count) => {
-        prove items[done] == item and done + period < items.size
         spec done += 1
         for _seen in 0..period {
           invariant reader.remaining() == items[done + _seen..]
           invariant detector.recalls_last(items[..done + _seen], _seen)
 
-          prove items[done + _seen].meaning is :event(_)
           Item { meaning: :event(symbol), time: _time } = reader.next() else never
-          spec before = detector
           detector.remember(symbol)
-          proof recalls_one_more(before, detector, items[..done + _seen], symbol, _time, _seen)
-          prove items[..done + _seen + 1] == items[..done + _seen] + [items[done + _seen]]
         }
 
         spec done += period
         fold_period: Period? = if count < max_count { period } else { none }
         detector.restart(fold_period)
-        prove ends_unfolded(items[..done], 0)
-        proof follows_after_restart(detector, items[..done], fold_period)
       }
     }
   }
@@ -286,7 +264,6 @@ fn count_events(tape: Tape) -> Int? {
     invariant awaited == 0
       or (0 <= header_at < done and header_at + items[header_at].reach() + 1 == done + awaited)
 
-    prove item == items[done]
     count += item.event_count()
     if item.meaning is :header(period, _) {
       if awaited > 0 { return none }
@@ -316,7 +293,6 @@ fn agree_on_faults(faults: Faults, carried: Carried, tape: Tape) -> Bool {
     if not begun.raise(code) { return false }
   }
 
-  prove carried.has_distinct_codes()
   spec var done: List<Item> = []
   for item in tape.reader() {
     invariant done + _rest.remaining() == tape.items()
@@ -336,12 +312,7 @@ fn agree_on_faults(faults: Faults, carried: Carried, tape: Tape) -> Bool {
     }
   }
 
-  prove done == tape.items()
   for code in 0..256 {
-    invariant every other: u8 {
-      other >= code or not begun.is_unresolved(other) or faults.is_unresolved(other)
-    }
-
     if begun.is_unresolved(u8(code)) and not faults.is_unresolved(u8(code)) { return false }
   }
 

@@ -92,10 +92,4 @@ pub spec fn Ring.has_logged(self, log: [Logged]) -> Bool {
 pub proof fn faults_follow_log(ring: Ring, log: [Logged]) {
   require ring.has_logged(log)
   claim ring.logged == log.size and ring.unresolved_count() == count_unresolved(log)
-
-  prove every code: u8 {
-    ring.is_unresolved(code) == (began_at(log, code) is not none)
-  } by {
-    prove knows_fault(log, code, ring.is_unresolved(code), ring.first_time(code))
-  }
 }

@@ -96,13 +96,13 @@ pub fn overwrite_oldest(edit tape: Tape, edit carried: Carried) {
   }
 
   while tape.is_overfull() {
-    invariant tape.is_valid() and min(old tape.size, capacity - 2) <= tape.size
     invariant is_end_of(tape.items(), before)
       and (tape.items() == before or tape.size >= capacity - 2)
     invariant surviving_total(carried, tape.items()) <= surviving_total(old carried, before)
     invariant carried.codes()
       == codes_after((old carried).codes(), before, before.size - tape.items().size)
-    invariant carried.extends(old carried) and carried.has_distinct_codes()
+
+    // No slot is freed here, so slots that were full when a record was lost are still full.
     invariant every code: u8 {
       survives(standing(old carried, before, code), standing(carried, tape.items(), code), carried)
     }
@@ -132,7 +132,6 @@ inline fn free_oldest(edit tape: Tape, edit carried: Carried) {
 
   Symbol { kind: :onset, code } = tape.drop_oldest() else return
   prove standing(carried, before, code) is not :conflict
-  prove carried.time_of(code) is none
   proof after_first_record(tape.start_time, tape.items(), code)
 
   // Asking whether the fault is unresolved now wouldn't do: it may have been cleared and come back.

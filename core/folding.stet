@@ -96,7 +96,6 @@ fn start(edit tape: Tape, period: Period) {
   count = repeats_to_start(period) - 1
   last_repeat = set_aside(edit tape, period)
   discard(edit tape, count * period - 1)
-  proof size_follows_items(tape)
   first = tape.pop()
   tape.push(Record.header(period, u32(count), first.gap))
   put_back(edit tape, last_repeat)
@@ -115,11 +114,8 @@ fn extend(edit tape: Tape, period: Period) -> Count {
 
   last_repeat = set_aside(edit tape, period)
   discard(edit tape, period)
-  proof size_follows_items(tape)
   header = tape.pop()
-  prove header.meaning() == before[before.size - 2 * period - 1].meaning
   grown = Record.header(period, header.count + 1, header.gap)
-  proof count_takes_two_words(header, grown)
   tape.push(grown)
   put_back(edit tape, last_repeat)
   grown.count
@@ -134,9 +130,7 @@ fn discard(edit tape: Tape, count: Size) {
 
   for _done in 0..count {
     invariant tape.is_valid() and tape.items() == before[..before.size - _done]
-    invariant tape.size <= old tape.size - _done
 
-    proof size_follows_items(tape)
     _ = tape.pop()
   }
 }
@@ -157,14 +151,10 @@ inline fn set_aside(edit tape: Tape, period: Period) -> Repeat {
 
   var records = [Record {}; max_period]
   for index in reverse 0..period {
-    invariant tape.is_valid() and are_valid(records[index..period])
     invariant tape.items() + items_of(records[index..period], tape.end_time) == (old tape).items()
     invariant tape.size + words_of(records[index..period]).size == old tape.size
 
-    proof size_follows_items(tape)
-    spec later = records[index + 1..period]
     records[index] = tape.pop()
-    prove records[index..period][1..] == later
   }
 
   Repeat { records, period, time: tape.end_time }
@@ -178,7 +168,6 @@ inline fn put_back(edit tape: Tape, repeat: Repeat) {
   first = repeat.records[0]
   moved = Record { ..first, gap: repeat.time +% first.gap -% tape.end_time }
   proof gap_takes_two_words(first, moved)
-  prove repeat.records[..repeat.period][1..] == repeat.records[1..repeat.period]
   tape.push(moved)
   for index in 1..repeat.period {
     spec rest = repeat.records[index..repeat.period]
@@ -186,7 +175,6 @@ inline fn put_back(edit tape: Tape, repeat: Repeat) {
     invariant tape.is_valid() and tape.size + words_of(rest).size <= word_count
     invariant tape.items() + items_of(rest, tape.end_time) == (old tape).items() + repeat.items()
 
-    prove repeat.records[index..repeat.period][1..] == repeat.records[index + 1..repeat.period]
     tape.push(repeat.records[index])
   }
 }

@@ -84,8 +84,5 @@ pub proof fn one_more_item(records: [Record], record: Record, start_time: u32) {
     == items
       + [Item { meaning: record.meaning(), time: time_after(items, start_time) +% record.gap }]
 
-  if records.first() is some(first) {
-    prove (records + [record])[1..] == records[1..] + [record]
-    one_more_item(records[1..], record, start_time +% first.gap)
-  }
+  if records.first() is some(first) { one_more_item(records[1..], record, start_time +% first.gap) }
 }

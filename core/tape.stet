@@ -214,7 +214,6 @@ pub fn Tape.drop_oldest(edit self) -> Symbol? {
       or (before.size > 0 and before[0].meaning is :header(_, _) and @items() == before[1..])
   }
 
-  prove @records().size > 0
   spec oldest = @records()[0]
   spec rest = @records()[1..]
   spec freed = if oldest.has_long_gap() { 1 } else { oldest.words().size }
@@ -249,7 +248,6 @@ pub fn Tape.has_event(self, symbol: Symbol) -> Bool {
 
   end = @start + @size
   proof words_have_symbol(@records(), @start_time, symbol)
-  prove @used() == @words[@start..min(end, word_count)] + @words[..max(end - word_count, 0)]
   any_is_event(@words[@start..min(end, word_count)], symbol)
     or any_is_event(@words[..max(end - word_count, 0)], symbol)
 }
@@ -260,8 +258,6 @@ simd fn any_is_event(words: [u16], symbol: Symbol) -> Bool {
 
   var at = 0
   while at + 32 <= words.size {
-    invariant every index in 0..at { not is_event(words[index], symbol) }
-
     var found = u16(0)
     for lane in 0..32 {
       invariant (found != 0) == any index in at..at + lane { is_event(words[index], symbol) }

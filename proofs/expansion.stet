@@ -27,17 +27,12 @@ spec fn tell(items: [Item], log: [Logged], from: Int) -> Bool {
 proof fn tell_in_parts(a: [Item], b: [Item], log: [Logged], from: Int) {
   claim tell(a + b, log, from) == (tell(a, log, from) and tell(b, log, from + event_total(a)))
 
-  if a.first() is some(first) {
-    prove (a + b)[1..] == a[1..] + b
-    tell_in_parts(a[1..], b, log, from + first.event_count())
-  }
+  if a.first() is some(first) { tell_in_parts(a[1..], b, log, from + first.event_count()) }
 }
 
 proof fn tell_longer_log(items: [Item], log: [Logged], from: Int, newest: Logged) {
   require tell(items, log, from)
   claim tell(items, log + [newest], from)
-
-  prove if items.size > 0 { (log + [newest])[..from] == log[..from] }
 
   if items.first() is some(first) {
     tell_longer_log(items[1..], log, from + first.event_count(), newest)
@@ -61,13 +56,8 @@ proof fn run_has_period(run: [Item], period: Period, log: [Logged], from: Int) {
 
   each_event_tells(run, log, from)
   prove tells(run[0], log, from) and tells(run[run.size - 1], log, from + run.size - 1)
-  prove every at in from..from + cut { log[at].event == log[at + period].event } by {
-    prove tells(run[at - from], log, at) and tells(run[at - from + period], log, at + period)
-  }
 
-  prove run == run[..cut] + run[cut..]
   tell_in_parts(run[..cut], run[cut..], log, from)
-  folding.events_count_once(run[..cut])
 }
 
 // The repeats begin at `run_at`. If that's after `at`, then the old header is between them.
@@ -140,12 +130,10 @@ proof fn logging_tells(
   claim tell(folded, full, from) and from + event_total(folded) == full.size
   claim tell(after, full, full.size - event_total(after))
 
-  prove full[..log.size] == log
   tell_longer_log(before, log, from, Logged { event: event_of(symbol), time })
   tell_in_parts(before, [Item { meaning: :event(symbol), time }], full, from)
   folding_tells(longer, folded, full, from)
   folding.folding_keeps_total(longer, folded)
-  prove folded == folded[..folded.size - after.size] + after
   tell_in_parts(folded[..folded.size - after.size], after, full, from)
 }
 
@@ -159,12 +147,7 @@ proof fn period_repeats(log: [Logged], from: Int, period: Period, count: Int, se
 
   claim log[from..last + period].map(logged => logged.event) == repeated(sequence, count + 1)
 
-  prove log[last..last + period].map(logged => logged.event) == sequence
-  if count > 0 {
-    prove every at in 0..period { sequence[at] == log[last - period + at].event }
-    period_repeats(log, from, period, count - 1, sequence)
-    prove log[from..last + period] == log[from..last] + log[last..last + period]
-  }
+  if count > 0 { period_repeats(log, from, period, count - 1, sequence) }
 }
 
 proof fn entries_cover(items: [Item], log: [Logged], from: Int) {
@@ -177,18 +160,16 @@ proof fn entries_cover(items: [Item], log: [Logged], from: Int) {
     to = last + end - 1
     first_entry_is_whole(items)
     folding.events_count_once(items[1..end])
-    prove items == [items[0]] + items[1..] and items[1..] == items[1..end] + items[end..]
     tell_in_parts(items[1..end], items[end..], log, last)
     entries_cover(items[end..], log, to)
     if items[0].meaning is :header(period, count) {
       each_event_tells(items[1..end], log, last)
-      prove every at in 0..period { tells(items[1..end][at], log, last + at) }
       period_repeats(log, from, period, count, events_among(items[1..end]))
       prove tells(items[1..end][period - 1], log, to - 1)
     }
 
+    // This is the rule on exact expansion, for one entry.
     prove first_entry(items).stands_for(log[from..to])
-    prove entries_of(items)[1..] == entries_of(items[end..])
   }
 }
 
@@ -196,8 +177,5 @@ proof fn carried_come_first(carried: [Entry], rest: [Entry], log: [Logged], from
   require every entry in carried { entry is :carried(_, _) }, cover(rest, log, from + carried.size)
   claim cover(carried + rest, log, from)
 
-  if carried.size > 0 {
-    prove (carried + rest)[1..] == carried[1..] + rest
-    carried_come_first(carried[1..], rest, log, from + 1)
-  }
+  if carried.size > 0 { carried_come_first(carried[1..], rest, log, from + 1) }
 }

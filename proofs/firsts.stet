@@ -31,11 +31,6 @@ proof fn release_keeps_order(
     }
 
   claim began_in_order(released, log + [newest], limit)
-
-  prove (log + [newest])[..log.size] == log
-  prove began_in_order(released, log, limit)
-  prove every code in released { newest.event != :cleared(code) }
-  prove every code in released { began_at(log + [newest], code) == began_at(log, code) }
 }
 
 // A fold keeps its last repeat, so a clearing that isn't on the tape isn't in that part of the log.
@@ -44,8 +39,6 @@ proof fn no_clearing_is_hidden(items: [Item], log: [Logged], from: Int, code: u8
   require not has_symbol(items, Symbol { kind: :cleared, code })
   decreases (items.size, log.size - at)
   claim log[at].event != :cleared(code)
-
-  prove items.size > 0
 
   if at >= from + items[0].event_count() {
     no_clearing_is_hidden(items[1..], log, from + items[0].event_count(), code, at)
@@ -59,10 +52,7 @@ proof fn beginning_stays(log: [Logged], at: Int, code: u8) {
   require every later in at + 1..log.size { log[later].event != :cleared(code) }
   claim began_at(log, code) == at
 
-  if at < log.size - 1 {
-    prove log[..log.size - 1][..at] == log[..at]
-    beginning_stays(log[..log.size - 1], at, code)
-  }
+  if at < log.size - 1 { beginning_stays(log[..log.size - 1], at, code) }
 }
 
 proof fn carrying_keeps_order(codes: [u8], items: [Item], lost: Int, log: [Logged], from: Int) {
@@ -78,9 +68,6 @@ proof fn carrying_keeps_order(codes: [u8], items: [Item], lost: Int, log: [Logge
 
   if lost > 0 {
     carrying_keeps_order(codes, items, lost - 1, log, from)
-    prove items[lost - 1..] == [items[lost - 1]] + items[lost..]
-      and items[lost - 1..][1..] == items[lost..]
-    prove tell(items[lost..], log, limit)
     if items[lost - 1].meaning is :event(Symbol { kind: :onset, code })
         and not has_symbol(items[lost..], Symbol { kind: :cleared, code }) {
       prove tells(items[lost - 1], log, limit - 1)
@@ -109,14 +96,11 @@ proof fn carried_are_true(ring: Ring, history: History, log: [Logged]) {
 
   (codes, times) = (ring.carried.codes(), ring.carried.times())
   none_is_carried(ring.tape.items())
-  prove history.entries.count(entry => entry is :carried(_, _)) == codes.size
-  prove every slot in 0..codes.size { history.entries[slot] == :carried(codes[slot], times[slot]) }
   prove every slot, code in codes {
     began_at(log, code) is some(at) and log[at].time == times[slot]
   } by {
     prove ring.carried.time_of(code) == times[slot]
     carrying.after_carried(times[slot], ring.tape.items(), code)
     prove ring.first_time(code) == times[slot]
-    prove knows_fault(log, code, ring.is_unresolved(code), ring.first_time(code))
   }
 }

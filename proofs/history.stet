@@ -49,10 +49,8 @@ proof fn entries_keep_total(items: [Item]) {
 
   if items.size > 0 {
     end = 1 + items[0].reach()
-    first_entry_is_whole(items)
     entries_keep_total(items[end..])
     folding.events_count_once(items[1..end])
-    prove items == [items[0]] + items[1..end] + items[end..]
     prove first_entry(items).events().size == items[0].event_count() + end - 1
   }
 }

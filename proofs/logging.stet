@@ -59,7 +59,6 @@ proof fn overwriting_keeps_newest(
     follows_after_overwriting(detector, step.items, step.items.size - kept.size)
   }
 
-  prove kept.size > 0 and kept == kept[..kept.size - 1] + [step.newest()]
   carrying.one_more_standing(carried, kept[..kept.size - 1], step.newest(), step.symbol.code)
 }
 
@@ -88,11 +87,5 @@ proof fn logging_stays_true(before: Ring, step: Appended, after: Ring) {
     logging_tells(before.tape.items(), step.symbol, step.time, step.items, after.tape.items(), log)
     release_keeps_order(before.carried.codes(), step.carried.codes(), log, newest, from)
     carrying_keeps_order(step.carried.codes(), step.items, lost, full, from)
-    prove full[..log.size] == log
-    prove every code: u8 {
-      knows_fault(full, code, after.is_unresolved(code), after.first_time(code))
-    } by {
-      prove knows_fault(log, code, before.is_unresolved(code), before.first_time(code))
-    }
   }
 }

@@ -5,10 +5,7 @@ part of carrying
 proof fn after_join(start: Standing, a: [Item], b: [Item], code: u8) {
   claim start.after(a + b, code) == start.after(a, code).after(b, code)
 
-  if a.first() is some(first) {
-    prove (a + b)[1..] == a[1..] + b
-    after_join(start.after_item(first, code), a[1..], b, code)
-  }
+  if a.first() is some(first) { after_join(start.after_item(first, code), a[1..], b, code) }
 }
 
 pub proof fn one_more_standing(carried: Carried, items: [Item], item: Item, code: u8) {
@@ -26,8 +23,6 @@ pub proof fn standings_go_on(carried: Carried, items: [Item], done: [Item], item
     now == standing(carried, done, code).after_item(item, code)
       and (now is not :conflict or standing(carried, items, code) is :conflict)
   } by {
-    one_more_standing(carried, done, item, code)
-    prove items == done + [item] + items[done.size + 1..]
     after_join(standing(carried, [], code), done + [item], items[done.size + 1..], code)
   }
 }
@@ -74,7 +69,6 @@ proof fn repeat_decides(start: Standing, other: Standing, a: [Item], b: [Item], 
       and other.after(b, code) == other)
 
   if a.size > 0 {
-    prove a[0].meaning == b[0].meaning
     repeat_decides(start.after_item(a[0], code), other.after_item(b[0], code), a[1..], b[1..], code)
   }
 }
@@ -93,13 +87,11 @@ proof fn last_repeat_is_enough(
 
   if repeats > 1 {
     (first, second, rest) = (run[..period], run[period..2 * period], run[2 * period..])
-    prove run == first + run[period..] and run[period..] == second + rest
     after_join(start, first, run[period..], code)
     after_join(start.after(first, code), second, rest, code)
     after_join(start, second, rest, code)
     repeat_decides(start, start.after(first, code), first, second, code)
     last_repeat_is_enough(start, run[period..], period, repeats - 1, code)
-    prove run[period..][run.size - 2 * period..] == run[run.size - period..]
   }
 }
 
@@ -176,7 +168,6 @@ pub proof fn event_changes_standing(
     == if is_onset { :on_tape(time) } else if is_clearing { :absent } else { before }
 
   one_more_standing(released, items, Item { meaning: :event(symbol), time }, code)
-  if carried.time_of(code) is some(first_time) { after_carried(first_time, items, code) }
 }
 
 proof fn distinct_codes_are_counted(faults: Faults, codes: [u8], limit: Int) {
@@ -195,13 +186,6 @@ proof fn distinct_codes_are_counted(faults: Faults, codes: [u8], limit: Int) {
   }
 }
 
-proof fn distinct_codes_come_once(codes: [u8]) {
-  require every slot in 0..codes.size { not codes[..slot].has(codes[slot]) }
-  claim every code: u8 { codes.count_of(code) <= 1 }
-
-  if codes.size > 0 { distinct_codes_come_once(codes[..codes.size - 1]) }
-}
-
 proof fn one_fault_has_no_slot(faults: Faults, carried: Carried, items: [Item], code: u8) {
   require faults_agree(faults, carried, items), carried.is_full()
   require faults.is_unresolved(code), standing(carried, items, code) is :absent
@@ -211,7 +195,6 @@ proof fn one_fault_has_no_slot(faults: Faults, carried: Carried, items: [Item], 
     after_carried(carried.time_of(other) else 0, items, other)
   }
 
-  distinct_codes_come_once(carried.codes() + [code])
   distinct_codes_are_counted(faults, carried.codes() + [code], 256)
 }
 

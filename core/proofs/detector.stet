@@ -75,12 +75,6 @@ proof fn run_goes_on(
   claim ends_unfolded(longer, run)
   claim ends_repeating(longer, run, period)
   claim after.recalls_last(longer, min(run, period))
-
-  earlier = Int(byte_at(before.runs, period - 1))
-  prove ends_unfolded(items, earlier)
-    and ends_repeating(items, earlier, period)
-    and before.recalls_last(items, min(earlier, period))
-  recalls_one_more(before, after, items, symbol, time, min(run, period) - 1)
 }
 
 // If the detector followed the items before an event, what it finds is true of them afterward.
@@ -106,15 +100,10 @@ pub proof fn finding_is_true(
     after.has_restarted(period) and after.recalls_last(longer, period)
   }
 
-  unfold after.comes_after(before, symbol, finding)
   if before.fold_period is some(period) {
     prove before.matched < period
       and ends_in_fold(items, period, before.matched)
       and before.recalls_last(items, period)
-    recalls_one_more(before, after, items, symbol, time, period - 1)
-    prove if before.recalled(period - 1) == bytes_of(symbol) {
-      ends_in_fold(longer, period, before.matched + 1)
-    }
   }
 
   if finding is :new_fold(period) { run_goes_on(before, after, items, symbol, time, period) }

@@ -2,11 +2,6 @@
 
 part of folding
 
-proof fn count_takes_two_words(before: Record, after: Record) {
-  require before.gap == after.gap
-  claim after.words().size <= before.words().size + 2
-}
-
 proof fn gap_takes_two_words(before: Record, after: Record) {
   require before.count == after.count
   claim after.words().size <= before.words().size + 2
@@ -26,10 +21,6 @@ proof fn fold_is_followed(
 
   spec after = folded(items, at, period, count)
   claim has_whole_folds(after) and detector.follows(after)
-
-  prove every later in at + 1..after.size { after[later] == items[items.size - after.size + later] }
-  prove has_whole_folds(after)
-  follows_after_restart(detector, after, if count < max_count { period } else { none })
 }
 
 pub proof fn events_count_once(items: [Item]) {
@@ -56,6 +47,5 @@ pub proof fn folding_keeps_total(before: [Item], after: [Item]) {
     at = before.size - 2 * period - 1
     events_count_once(before[at + 1..])
     events_count_once(before[before.size - period..])
-    prove before == before[..at] + [before[at]] + before[at + 1..]
   }
 }

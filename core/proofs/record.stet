@@ -132,7 +132,6 @@ proof fn reads_forward(record: Record, begun: Record, later: [u16]) {
     == [record.added_to(begun)] + records_in(later, Record {})
 
   first_word_reads_back(record, begun)
-  prove (record.words() + later)[1..] == record.words()[1..] + later
   if record.words().size > 1 {
     reads_forward(record.shortened(), begun.with_word(record.words()[0]), later)
   }
@@ -144,7 +143,6 @@ pub proof fn all_read_back(records: [Record]) {
 
   if records.first() is some(first) {
     all_read_back(records[1..])
-    first_word_reads_back(first, Record {})
     reads_forward(first, Record {}, words_of(records[1..]))
   }
 }

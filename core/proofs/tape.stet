@@ -15,16 +15,12 @@ proof fn one_more_record(records: [Record], record: Record, start_time: u32) {
       + [Item { meaning: record.meaning(), time: time_after(items, start_time) +% record.gap }]
 
   words_of_join(records, [record])
-  all_read_back(records)
   all_read_back(records + [record])
   one_more_item(records, record, start_time)
 }
 
 proof fn words_around(earlier: [Record], record: Record, later: [Record]) {
   claim words_of(earlier + [record] + later) == words_of(earlier) + record.words() + words_of(later)
-
-  words_of_join(earlier, [record])
-  words_of_join(earlier + [record], later)
 }
 
 proof fn last_word_ends(records: [Record]) {
@@ -33,10 +29,7 @@ proof fn last_word_ends(records: [Record]) {
   spec words = words_of(records)
   claim words.size == 0 or ends_record(words[words.size - 1])
 
-  if records.first() is some(first) {
-    only_last_word_ends(first)
-    last_word_ends(records[1..])
-  }
+  if records.first() is some(first) { last_word_ends(records[1..]) }
 }
 
 // `drop_oldest` frees one word of a long gap, or else a whole record.
@@ -61,14 +54,12 @@ proof fn freeing_oldest(records: [Record], start_time: u32) {
   if oldest.has_long_gap() {
     long_gap_comes_first(oldest)
     left = [oldest.shortened()] + records[1..]
-    prove left[1..] == records[1..]
     prove words[freed..] == words_of(left)
     all_read_back(left)
     prove time +% oldest.shortened().gap == start_time +% oldest.gap
     prove after == before
   } else {
     count_comes_next(oldest)
-    prove words[freed..] == words_of(records[1..])
     all_read_back(records[1..])
     prove before == [Item { meaning: oldest.meaning(), time }] + after
   }
@@ -83,9 +74,7 @@ proof fn record_has_symbol(record: Record, symbol: Symbol) {
   claim has_word_of(record.words(), symbol) == (record.meaning() == :event(symbol))
 
   words = record.words()
-  only_last_word_ends(record)
   prove symbol_in(words[words.size - 1]) == record.symbol()
-  prove every at in 0..words.size - 1 { not is_event(words[at], symbol) }
 }
 
 proof fn words_have_symbol(records: [Record], start_time: u32, symbol: Symbol) {
