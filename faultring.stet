@@ -10,14 +10,12 @@ import crc
 import ./core/carried { Carried, allowance }
 import ./core/carrying { faults_agree, standing, surviving_total }
 import ./core/detector {
-  Detector, finding_is_true, follows_after_overwriting, follows_after_restart, recalls_one_more,
-  repeats_to_start, run_to_start,
+  Detector, finding_is_true, follows_after_overwriting, repeats_to_start, run_to_start,
 }
 import ./core/faults { Faults }
 import ./core/folding
 import ./core/item {
-  Item, event_total, has_symbol, has_whole_folds, folds_are_apart, ends_unfolded, ends_in_fold,
-  ends_repeating,
+  Item, ends_repeating, ends_unfolded, event_total, folds_are_apart, has_symbol, has_whole_folds,
 }
 import ./core/record { Count, Period, Record, Symbol, max_count, max_period }
 import ./core/tape { Tape, capacity, size_follows_items, word_count }

@@ -230,7 +230,7 @@ fn detector_after(tape: Tape) -> Detector {
           invariant reader.remaining() == items[done + _seen..]
           invariant detector.recalls_last(items[..done + _seen], _seen)
 
-          Item { meaning: :event(symbol), time: _time } = reader.next() else never
+          Item { meaning: :event(symbol), .. } = reader.next() else never
           detector.remember(symbol)
         }
 

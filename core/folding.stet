@@ -2,14 +2,12 @@
 
 part proofs/folding
 
-import ./detector {
-  Detector, finding_is_true, follows_after_restart, repeats_to_start, run_to_start,
-}
+import ./detector { Detector, finding_is_true, repeats_to_start, run_to_start }
 import ./item {
   Item, ends_in_fold, ends_repeating, ends_unfolded, event_total, has_whole_folds, items_of,
 }
 import ./record { Count, Period, Record, Symbol, are_valid, max_count, max_period, words_of }
-import ./tape { Tape, capacity, size_follows_items, word_count }
+import ./tape { Tape, word_count }
 
 // The items from `at` on become a header, with the time of the first, and their last repeat.
 pub spec fn folded(items: [Item], at: Int, period: Period, count: Count) -> [Item] {

@@ -13,7 +13,8 @@ import ./record {
 pub const word_count = 928
 
 // The other words are kept free, so that an event can be written and folded before anything is
-// overwritten. That takes at most three words for the event, two for a gap and one for a count.
+// overwritten. That takes at most three words for the event and three for its fold, as
+// `folding.append` proves.
 pub const capacity = word_count - 6
 
 pub type Tape {

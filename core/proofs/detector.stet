@@ -46,20 +46,6 @@ pub spec fn Detector.comes_after(self, before: Detector, symbol: Symbol, finding
   }
 }
 
-pub proof fn recalls_one_more(
-  before: Detector,
-  after: Detector,
-  items: [Item],
-  symbol: Symbol,
-  time: u32,
-  length: Int,
-) {
-  require after.remembers_after(before, symbol),
-    before.recalls_last(items, length),
-    length < max_period
-  claim after.recalls_last(items + [Item { meaning: :event(symbol), time }], length + 1)
-}
-
 proof fn run_goes_on(
   before: Detector,
   after: Detector,
@@ -117,15 +103,6 @@ pub proof fn finding_is_true(
       run_goes_on(before, after, items, symbol, time, period)
     }
   }
-}
-
-pub proof fn follows_after_restart(detector: Detector, items: [Item], fold_period: Period?) {
-  require detector.has_restarted(fold_period), ends_unfolded(items, 0)
-  require if fold_period is some(period) {
-    ends_in_fold(items, period, 0) and detector.recalls_last(items, period)
-  }
-
-  claim detector.follows(items)
 }
 
 // The detector looks back only a little way, so it doesn't miss the oldest items.
