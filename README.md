@@ -53,13 +53,21 @@ The format is described in image.stet and core/record.stet.
 bench/main.stet logs a year of events, one a second. On an x86-64 server an event took 7 ns for notes that never repeat, 13 to 28 ns in a fold, and about 50 ns with 255 faults coming and going.
 
 ## What's proved
-- A record that's being carried stays, with its time, through any event but the clearing of its own fault. Choosing which record to carry is only tested.
-- A record that's offered for carrying is kept if a slot is free, and the slots keep their order.
-- Logging a fault makes it unresolved, clearing it resolves it, and no other event does either.
-- `log` never loops forever, and `log`, `save` and `load` never use the heap.
-- One event, or one fold's length and count, reads back from its words as it was written, with its time since the record before.
+These hold for any events at any times, starting from a new ring, with any saves and loads in between. `history_after` in proved.stet compares the history with the full log, in the terms of truth.stet.
+- **Folds are exact.** After the carried records, the entries expand to exactly the latest events, in the order that they were logged. Each single event has its real time, and each fold its real first and last times. All other events are counted as overwritten.
+- **A new event is always logged.** The history has at least the last 307, however many records are carried.
+- **First records survive.** The history lists each unresolved fault once, and no other. It gives the time of the fault's first occurrence since it was last cleared, or says that it was lost, and never gives a later one's. A record can only be lost while all 16 slots hold other unresolved faults, and one that's being carried stays until its own fault is cleared.
+- **Carried records are in true order,** before all the other entries.
+
+These hold for any ring, even one that was loaded from a forged image:
+- `new`, `log`, `save`, `load`, `history` and `"{history}"` never panic, so any image is either refused or safe to use. The exception is that `log` panics at the 2^63rd event, which at a million a second is 290,000 years away.
+- `log`, `load` and `history` never loop forever, and `log`, `save` and `load` never use the heap.
+- `load` accepts what `save` wrote, up to 2^56 logged events, and gives back the same entries, unresolved faults, first times and count. It refuses any image whose checksum is wrong.
 
 ## What's only tested
-Long generated runs are compared with a plain version made of lists, and with the full log. That covers exact expansion and first and last times, which records are carried, true order when the clock goes backward, and that every new event is logged. Other tests cover the report, the size in memory, carrying on after a save and a load, and damaged, torn or forged images.
+- **That repeats get folded,** so that months of them take little room. The detector is proved to report each repeat that its counters have seen, but a ring that folded less would meet the claims above. Long generated runs are compared with a plain version made of lists, and so are full rings whose fold passes 32,768 repeats and is then overwritten.
+- **That a loaded ring goes on folding** just as it would have without the restart.
+- **That damage changes the checksum.** The tests flip each bit of an image, and tear a save at each byte. A CRC-32 misses about one random change in four billion, and doesn't stop a forgery, whose history may be made up.
+- The report's wording, the order of the `unresolved` list, where each field is in the image, and the size in memory.
 
-It isn't proved that nothing panics. Some bounds, such as there being room for the next record, are checked at run time.
+One bound is still checked at run time: `entry.event_count()` panics on a `Fold` of more than 2^56 events, which you'd have to build yourself.
