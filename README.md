@@ -70,4 +70,4 @@ These hold for any ring, even one that was loaded from a forged image:
 - **That damage changes the checksum.** The tests flip each bit of an image, and tear a save at each byte. A CRC-32 misses about one random change in four billion, and doesn't stop a forgery, whose history may be made up.
 - The report's wording, the order of the `unresolved` list, where each field is in the image, and the size in memory.
 
-One bound is still checked at run time: `entry.event_count()` panics on a `Fold` of more than 2^56 events, which you'd have to build yourself.
+One bound is only checked at run time: `entry.event_count()` panics on a `Fold` of more than 2^56 events, which you'd have to build yourself.

@@ -13,7 +13,11 @@ Event is Shown {
 }
 
 History is Shown {
-  fn text(self) -> Text { @report(event => "{event}", day_and_time) }
+  fn text(self) -> Text {
+    claim never panics
+
+    @report(event => "{event}", day_and_time)
+  }
 }
 
 // Shows a time as days since the clock read 0, as in "day 12 03:04:05".
