@@ -1,5 +1,6 @@
 #!/bin/sh
-# Releases the README's example in a project of its own, as a user of this package would.
+# Uses this package from a project of its own, as a user would. A user's release proves the
+# package's claims again, and a proof that only just passes here may not be found there.
 set -eu
 
 package=$PWD
@@ -14,6 +15,11 @@ readme_block() {
 stet new "$work/user" tool empty
 cd "$work/user"
 stet add "$package" appliance/faultring
+
+for program in tests/relying.stet demo/main.stet; do
+  sed 's|^import faultring|import appliance/faultring|' "$package/$program" > src/main.stet
+  stet prove --thorough
+done
 
 readme_block stet > src/main.stet
 stet release

@@ -1,0 +1,54 @@
+// Makes every public call, and relies on the package's claims to prove its own. A release only
+// proves the claims that it needs, so this one brings in those that a plainer program leaves out.
+import faultring { Entry, Event, History, Logged, Ring, Seconds }
+
+fn log_and_save(edit ring: Ring, event: Event, time: Seconds) -> [u8; faultring.image_size] {
+  require ring.logged < 1 << 56
+  claim never panics
+  claim never allocates
+  claim terminates
+
+  ring.log(event, time)
+  ring.save()
+}
+
+fn history_of_one(event: Event, time: Seconds) -> History {
+  spec log = [Logged { event, time }]
+  claim never panics
+  claim result.is_end_of(log) and result.recent_count() >= 1
+  claim result.lists_faults_of(log) and result.carries_from(log)
+
+  var ring = Ring.new()
+  ring.log(event, time)
+  ring.history()
+}
+
+fn restarted(ring: Ring) -> Ring {
+  claim if ring.logged <= 1 << 56 { succeeds and result.has_contents_of(ring) }
+
+  Ring.load(ring.save())
+}
+
+fn report_of(image: [u8]) -> Text {
+  claim never panics
+
+  "{Ring.load(image).history()}"
+}
+
+fn events_of(entry: Entry) -> List<Event> {
+  claim result == entry.events()
+
+  var events = List<Event>()
+  entry.expand(event => events.push(event))
+  events
+}
+
+fn main() {
+  var ring = Ring.new()
+  Console.print(report_of(log_and_save(edit ring, :fault(1), 0)))
+  Console.print("{restarted(ring).is_unresolved(1)}")
+
+  history = history_of_one(:note(1), 0)
+  Console.print(history.report(event => "{event}", faultring.day_and_time))
+  for entry in history.entries { Console.print("{entry.event_count()}: {events_of(entry)}") }
+}
