@@ -87,12 +87,22 @@ proof fn words_have_symbol(records: [Record], start_time: u32, symbol: Symbol) {
   }
 }
 
+// A record only takes more than three words if it's a header that stands for at least 16 events.
+proof fn record_words_are_few(record: Record, time: u32) {
+  require record.is_valid()
+  claim record.words().size <= 3 * Item { meaning: record.meaning(), time }.event_count()
+}
+
 proof fn words_are_few(records: [Record], start_time: u32) {
   require are_valid(records)
   claim records.size <= words_of(records).size <= 5 * records.size
   claim words_of(records).size <= 3 * event_total(items_of(records, start_time))
 
-  if records.first() is some(first) { words_are_few(records[1..], start_time +% first.gap) }
+  if records.first() is some(first) {
+    // The proof is found here without this step, but not in a project that imports the package.
+    record_words_are_few(first, start_time +% first.gap)
+    words_are_few(records[1..], start_time +% first.gap)
+  }
 }
 
 // An item takes from one to five words, and no more than three for each event.
