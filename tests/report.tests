@@ -1,4 +1,5 @@
 import faultring { Entry, Fold, History, Ring, Unresolved, day_and_time }
+import ./workload
 
 test day_and_time {
   0           => "day 0 00:00:00"
@@ -29,4 +30,34 @@ test "a report shows every kind of entry, and all that was lost" {
       day 0 00:01:00  9,000 x [note 1, fault 7] until day 0 01:01:01
       day 0 00:00:05  cleared 3
     """
+}
+
+test "even one overwritten event is reported" {
+  history = History { entries: [], overwritten: 1, unresolved: [] }
+  expect "{history}".ends_with("\n  (1 event overwritten up to here)")
+}
+
+// Generated runs have more faults than slots, and clocks that go backward.
+test "a report has a line for each fault and each entry, in the history's order" (seed: u64) {
+  var ring = Ring.new()
+  for step in workload.generate(seed, 5000) { ring.log(step.event, step.time) }
+  history = ring.history()
+
+  report = history.report(event => "{event}", time => "@{time}")
+  (above, below) = report.cut_text("\nHistory, oldest first:\n")
+  fault_lines = above.lines()[1..]
+  expect fault_lines.size == history.unresolved.size
+  for at, fault in history.unresolved {
+    since = if fault.first_time is some(time) { "since @{time}" } else { "first record lost" }
+    expect fault_lines[at].starts_with("  fault {fault.code}, {since}")
+  }
+
+  entry_lines =
+    (below else "").lines().filter(line => not line.contains("overwritten")).map(line => copy line)
+  expect entry_lines == history.entries.map(entry => match entry {
+    :carried(code, time) => "  @{time}  fault {code} (carried forward)"
+    :single(event, time) => "  @{time}  {event}"
+    :folded(Fold { sequence, repeats, first_time, last_time }) =>
+      "  @{first_time}  {repeats.with_commas()} x {sequence} until @{last_time}"
+  })
 }
