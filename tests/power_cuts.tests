@@ -2,6 +2,7 @@
 import faultring { Ring, image_size }
 
 type Place = Int where 0 <= it <= 1
+type Written = Int where 0 <= it <= image_size
 
 data Appliance {
   places: [[u8; image_size]; 2] = [[0xff; image_size]; 2],
@@ -16,7 +17,7 @@ fn Appliance.save(edit self) {
   @next = 1 - @next
 }
 
-fn Appliance.lose_power_while_saving(edit self, written: Size) {
+fn Appliance.lose_power_while_saving(edit self, written: Written) {
   @places[@next][..written].copy_from(@ring.save()[..written])
   @start_up()
 }
@@ -40,4 +41,23 @@ test "two power cuts in a row don't lose the history" {
   }
 
   expect appliance.ring.history().entries == [:single(:fault(24), 10)]
+}
+
+type Step = log(u8) | save | restart | torn_save(Written)
+
+test "an appliance always starts with the last ring that it saved whole" (steps: List<Step>) {
+  var appliance = Appliance { ring: Ring.new() }, last_saved = Ring.new().save()
+  for step in steps {
+    image = appliance.ring.save()
+    match step {
+      :log(code) => appliance.ring.log(:fault(code), u32(code))
+      :save => appliance.save()
+      :restart => appliance.start_up()
+      :torn_save(written) => appliance.lose_power_while_saving(written)
+    }
+
+    // A torn save is whole if the bytes that it didn't reach were right already.
+    if appliance.places.has(image) { last_saved = image }
+    if step is :restart | :torn_save(_) { expect appliance.ring.save() == last_saved }
+  }
 }
