@@ -46,7 +46,7 @@ demo/main.stet follows a dishwasher through most of a year, with named events an
 - **Room.** An event takes 2 bytes if it's under 32 seconds after the last, 4 within six days, and at most 6. So the ring holds from 307 to 922 events that don't repeat.
 - **Folding.** A sequence of 1 to 8 events is folded once its whole repeats number at least two and cover at least 12 events. A fold keeps its first and last times, and shorter runs keep every time.
 - **Carrying.** When the oldest record is the first sign of an unresolved fault, it moves to one of 16 slots, until the fault is cleared. New events don't need those slots. If all are taken, the record is overwritten, and the history says that it was lost.
-- **Power cuts.** The package does no I/O, so you choose when to save. A half-written image is refused, so write to two places in turn. At startup, load both and keep the one with the larger `logged`.
+- **Power cuts.** The package does no I/O, so you choose when to save. A half-written image is refused, so write to two places in turn. At startup, load both, keep the one with the larger `logged`, and make your next save to the *other* place, so that it can't tear your only good image. tests/power_cuts.tests has an appliance that does this. To start a new history, save the new ring to both places.
 
 The format is described in image.stet and core/record.stet.
 

@@ -27,7 +27,10 @@ fn Appliance.start_up(edit self) {
   @next = 0
   for place in 0..2 {
     found = Ring.load(@places[place]) catch _ { continue }
-    if found.logged > @ring.logged { @ring = found }
+    if found.logged > @ring.logged {
+      @ring = found
+      @next = 1 - place
+    }
   }
 }
 
