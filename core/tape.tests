@@ -26,9 +26,10 @@ test "a search finds an event in any word that's in use, and in no other" {
   start = word_count - each(1, 31, 32, 33, 100)
   for size in 0..70 {
     for offset in -1..=size {
-      var tape = Tape { start, size }
+      is_in_use = 0 <= offset < size
+      var tape = Tape { start, size, end_time: if is_in_use { 31 } else { 0 } }
       tape.words[(start + offset) % word_count] = Record.event(wanted, 0).label + 31
-      expect tape.has_event(wanted) == (0 <= offset < size)
+      expect tape.has_event(wanted) == is_in_use
     }
   }
 }
