@@ -1,7 +1,8 @@
 # Notes
 
 ## Open questions
-- **Who gives way when the allowance is full?** SPEC.md doesn't say. The first records that are already carried stay, since the oldest is the likeliest original cause. The next one is overwritten, and the history says so for as long as that fault is unresolved.
+- **Who gives way when the allowance is full?** SPEC.md doesn't say. The first records that are already carried stay, since the oldest is the likeliest original cause. The next one is overwritten, and the history says so for as long as that fault is unresolved. So if the 16 are then cleared, the only fault that's left has no first time.
+- **Should longer cycles fold?** SPEC.md says only "short". At an event a minute, a cycle of 8 pushes nothing out in months, but a cycle of 9, or ten retries and then a reset, leaves under 8 hours of history. A retry each minute with one other event each hour leaves 5 days. First records are still carried. Longer or nested folds would change the saved format.
 - **Are the sizes right?** SPEC.md gives only the two kilobytes. We chose an allowance of 16 faults, sequences of up to 8 events, 256 fault codes and 256 note codes, and times in 32-bit seconds. Each is part of the saved format.
 
 ## Rules that must always hold

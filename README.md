@@ -44,7 +44,7 @@ demo/main.stet follows a dishwasher through most of a year, with named events an
 
 ## How it behaves
 - **Room.** An event takes 2 bytes if it's under 32 seconds after the last, 4 within six days, and at most 6. So the ring holds from 307 to 922 events that don't repeat.
-- **Folding.** A sequence of 1 to 8 events is folded once its whole repeats number at least two and cover at least 12 events. A fold keeps its first and last times, and shorter runs keep every time.
+- **Folding.** A sequence of 1 to 8 events is folded once its whole repeats number at least two and cover at least 12 events. A fold keeps its first and last times, and shorter runs keep every time. A longer cycle, such as ten retries and then a reset, fills the ring, and only the carried records outlast it.
 - **Carrying.** When the oldest record is the first sign of an unresolved fault, it moves to one of 16 slots, until the fault is cleared. New events don't need those slots. If all are taken, the record is overwritten, and the history says that it was lost.
 - **Power cuts.** The package does no I/O, so you choose when to save. A half-written image is refused, so write to two places in turn. At startup, load both, keep the one with the larger `logged`, and make your next save to the *other* place, so that it can't tear your only good image. tests/power_cuts.tests has an appliance that does this. To start a new history, save the new ring to both places.
 
@@ -68,6 +68,10 @@ These hold for any ring, even one that was loaded from a forged image:
 - **That repeats get folded,** so that months of them take little room. The detector is proved to report each repeat that its counters have seen, but a ring that folded less would meet the claims above. Long generated runs are compared with a plain version made of lists, and so are full rings whose fold passes 32,768 repeats and is then overwritten.
 - **That a loaded ring goes on folding** just as it would have without the restart.
 - **That damage changes the checksum.** The tests flip each bit of an image, and tear a save at each byte. A CRC-32 misses about one random change in four billion, and doesn't stop a forgery, whose history may be made up.
-- The report's wording, the order of the `unresolved` list, where each field is in the image, and the size in memory.
+- **That the report prints the whole history in order.** The proofs stop at what `history` returns.
+- **That a program which imports the package can be released.** Its release proves the claims again, so test/importers.sh tries that from another project.
+- The two-place way of saving, the order of the `unresolved` list, where each field is in the image, and the size in memory.
 
 One bound is only checked at run time: `entry.event_count()` panics on a `Fold` of more than 2^56 events, which you'd have to build yourself.
+
+To rely on these proofs in your own program, put a claim such as `claim never panics` on your function, as tests/relying.stet does. A file that says `must not panic` can't call `log`, `save`, `load` or `history`, since that line doesn't use a package's claims.
