@@ -1,20 +1,23 @@
 # Notes
 
 ## Open questions
-- **Who gives way when the allowance is full?** SPEC.md doesn't say. The first records that are already carried stay, since the oldest is the likeliest original cause. The next one is overwritten, and the history says so for as long as that fault is unresolved. So if the 16 are then cleared, the only fault that's left has no first time.
-- **Should longer cycles fold?** SPEC.md says only "short". At an event a minute, a cycle of 8 pushes nothing out in months, but a cycle of 9, or ten retries and then a reset, leaves under 8 hours of history. A retry each minute with one other event each hour leaves 5 days. First records are still carried. Longer or nested folds would change the saved format.
-- **Are the sizes right?** SPEC.md gives only the two kilobytes. We chose an allowance of 16 faults, sequences of up to 8 events, 256 fault codes and 256 note codes, and times in 32-bit seconds. Each is part of the saved format.
+- **Does a clearing in an old image show that its fault was seen?** The ticket counts the faults that "occur in its history". We don't count a `cleared 9` whose fault isn't there, since a new ring doesn't either, and an appliance may clear faults that it never had.
 
 ## Rules that must always hold
 1. Expanding a folded sequence gives exactly the events that were logged, in order, and its first and last times are the real ones.
 2. The first record of an unresolved fault survives until that fault is cleared, unless the allowance is full when its turn comes to be carried.
-3. A new event is always logged, however many records are being carried.
+3. A new event is always logged, however many records are being carried, and without the heap. The history has at least the last 240 events.
 4. The history is in the order that things happened, even if the clock was set back.
 5. A later occurrence of a fault is never passed off as its first.
 6. A short sequence that repeats for months doesn't push the rest of the history out.
-7. The ring fits in two kilobytes, and a saved ring either comes back as it was or is refused.
+7. The ring fits in two kilobytes, and a saved ring either comes back as it was or is refused. It has the same tallies, and goes on just as it would have.
+8. A tally that isn't partial agrees exactly with everything ever logged. A partial one never overstates, and its start is never passed off as the fault's first.
+9. A fault never loses its tally while it's unresolved, and a fault that was seen is always listed, once.
+10. An image that was saved before there were tallies still opens. It loses only the oldest records that no longer fit, and its first records are carried as in rule 2.
 
 ## Other rules
+- The sizes are settled: an allowance of 16 faults, 16 tallies, 256 fault codes, 256 note codes and times in 32-bit seconds. A cycle of more than 8 events doesn't fold.
+- When the allowance is full, the records that are already carried stay. The next one is overwritten, and the history says so for as long as that fault is unresolved.
 - A fault's first record is its first since it was last cleared.
 - A first record and a later occurrence of the same fault count as different events when folding. So the first one stands alone before the fold of its retries, unless the sequence clears the fault each time.
 - Clearing a fault that isn't unresolved is logged, and changes nothing else.
@@ -24,3 +27,10 @@
 - A fold counts up to 2^26 repeats, and further repeats make a new one.
 - When a fold is the oldest record, all but its last repeat are overwritten at once.
 - A damaged image is refused whole. Nothing is salvaged from it.
+- A tally counts a fault's occurrences, folded or not, and its spells, each from a first record to its clearing. Notes and clearings change no tally. First, last and earliest go by the order of logging.
+- A fault without a tally takes a free place, or else that of the resolved fault whose last occurrence was earliest. If all 16 are unresolved it gets none, and tries again at its next occurrence.
+- A tally that's started for a fault that was already seen is partial for good. It counts from that occurrence, as 1 time in 1 spell.
+- Each count stops at 4,294,967,295, and a tally that would pass that becomes partial. Its last time still moves on.
+- Tallies are listed latest last occurrence first, and then the faults without one, by code. The report always has their heading.
+- An old image opens with no tallies. The faults that are unresolved in it, or occur in its history as saved, count as seen. From then on every tally is partial, and the heading says "at least".
+- A ring is always saved in the new format, which the version before tallies refuses.
