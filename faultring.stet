@@ -30,7 +30,7 @@ pub type Event =
 pub type Seconds = u32
 
 pub type Ring {
-  tape: Tape,
+  tape: Tape<word_count>,
   faults: Faults,
   carried: Carried,
   detector: Detector,

@@ -201,7 +201,7 @@ fn carried_in(image: [u8]) -> Carried? {
 }
 
 // The detector isn't saved, since the records say all that it knew.
-fn detector_after(tape: Tape) -> Detector {
+fn detector_after<n>(tape: Tape<n>) -> Detector {
   proved require has_whole_folds(tape.items())
   spec items = tape.items()
   claim result.follows(items)
@@ -245,7 +245,7 @@ fn detector_after(tape: Tape) -> Detector {
 }
 
 // Returns how many events the tape holds, or none if a header isn't followed by a whole repeat.
-fn count_events(tape: Tape) -> Int? {
+fn count_events<n>(tape: Tape<n>) -> Int? {
   proved require tape.is_valid()
   spec items = tape.items()
   claim never panics
@@ -279,7 +279,7 @@ fn count_events(tape: Tape) -> Int? {
   if awaited == 0 { count } else { none }
 }
 
-fn agree_on_faults(faults: Faults, carried: Carried, tape: Tape) -> Bool {
+fn agree_on_faults<n>(faults: Faults, carried: Carried, tape: Tape<n>) -> Bool {
   claim result == faults_agree(faults, carried, tape.items())
 
   var begun = Faults.new()

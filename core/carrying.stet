@@ -81,7 +81,7 @@ pub spec fn surviving_total(carried: Carried, items: [Item]) -> Int {
 }
 
 // A record leaves the tape whether or not it's carried, so every pass frees a word.
-pub fn overwrite_oldest(edit tape: Tape, edit carried: Carried) {
+pub fn overwrite_oldest<n>(edit tape: Tape<n>, edit carried: Carried) {
   proved require tape.is_valid(), has_no_conflict(carried, tape.items())
   spec before = (old tape).items()
   claim never panics
@@ -117,7 +117,7 @@ pub spec fn is_end_of(end: [Item], whole: [Item]) -> Bool {
   end.size <= whole.size and end == whole[whole.size - end.size..]
 }
 
-inline fn free_oldest(edit tape: Tape, edit carried: Carried) {
+inline fn free_oldest<n>(edit tape: Tape<n>, edit carried: Carried) {
   proved require tape.is_valid(), tape.size > 0, has_no_conflict(carried, tape.items())
   spec before = (old tape).items()
   claim tape.is_valid() and old tape.size - 3 <= tape.size < old tape.size

@@ -49,7 +49,7 @@ pub spec fn may_fold_to(before: [Item], after: [Item]) -> Bool {
 }
 
 // Adds an event, and folds any repeat that it completes. The tape's spare words are always enough.
-pub fn append(edit tape: Tape, edit detector: Detector, symbol: Symbol, time: u32) {
+pub fn append(edit tape: Tape<word_count>, edit detector: Detector, symbol: Symbol, time: u32) {
   proved require tape.is_valid(),
     not tape.is_overfull(),
     has_whole_folds(tape.items()),
@@ -85,7 +85,7 @@ pub fn append(edit tape: Tape, edit detector: Detector, symbol: Symbol, time: u3
   }
 }
 
-fn start(edit tape: Tape, period: Period) {
+fn start(edit tape: Tape<word_count>, period: Period) {
   proved require tape.is_valid(), can_start(tape.items(), period)
   spec before = (old tape).items()
   claim never panics
@@ -101,7 +101,7 @@ fn start(edit tape: Tape, period: Period) {
 
 // Returns the header's new count. The header may grow by two words and the last repeat's first gap
 // by two, but the repeat that's discarded frees at least one.
-fn extend(edit tape: Tape, period: Period) -> Count {
+fn extend(edit tape: Tape<word_count>, period: Period) -> Count {
   proved require tape.is_valid(),
     ends_in_fold(tape.items(), period, period),
     tape.size + 3 <= word_count
@@ -119,7 +119,7 @@ fn extend(edit tape: Tape, period: Period) -> Count {
   grown.count
 }
 
-fn discard(edit tape: Tape, count: Size) {
+fn discard(edit tape: Tape<word_count>, count: Size) {
   proved require tape.is_valid(), count <= tape.items().size
   spec before = (old tape).items()
   claim never panics
@@ -140,7 +140,7 @@ type Repeat { records: [Record; max_period], period: Period, time: u32 }
 spec fn Repeat.items(self) -> [Item] { items_of(@records[..@period], @time) }
 spec fn Repeat.word_count(self) -> Int { words_of(@records[..@period]).size }
 
-inline fn set_aside(edit tape: Tape, period: Period) -> Repeat {
+inline fn set_aside(edit tape: Tape<word_count>, period: Period) -> Repeat {
   proved require tape.is_valid(), period <= tape.items().size
   claim never panics
   claim tape.is_valid() and result.period == period
@@ -158,7 +158,7 @@ inline fn set_aside(edit tape: Tape, period: Period) -> Repeat {
   Repeat { records, period, time: tape.end_time }
 }
 
-inline fn put_back(edit tape: Tape, repeat: Repeat) {
+inline fn put_back(edit tape: Tape<word_count>, repeat: Repeat) {
   proved require tape.is_valid(), tape.size + repeat.word_count() + 2 <= word_count
   claim never panics
   claim tape.is_valid() and tape.items() == (old tape).items() + repeat.items()

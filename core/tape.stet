@@ -15,29 +15,28 @@ pub const word_count = 928
 // The other words are kept free, so that an event can be written and folded before anything is
 // overwritten. That takes at most three words for the event and three for its fold, as
 // `folding.append` proves.
-pub const capacity = word_count - 6
+const spare_words = 6
+pub const capacity = word_count - spare_words
 
-pub type Tape {
-  pub readonly words: [u16; word_count] = [0; word_count],
+// A ring's own tape has `word_count` words. One that was saved by another version may have more.
+pub type Tape<n> {
+  pub readonly words: [u16; n] = [0; n],
   pub readonly start: Size = 0,
   pub readonly size: Size = 0,
 
   // The oldest record's gap counts from start_time, and the gaps add up to end_time.
   pub readonly start_time: u32 = 0,
   pub readonly end_time: u32 = 0,
-} where start < word_count and size <= word_count
+} where start < n and size <= n
 
 // The words in use, oldest first.
-pub spec fn in_use(words: [u16; word_count], start: Int, size: Int) -> [u16] {
+pub spec fn in_use<n>(words: [u16; n], start: Int, size: Int) -> [u16] {
   opaque
 
-  require 0 <= start < word_count, 0 <= size <= word_count
+  require 0 <= start < n, 0 <= size <= n
   claim result.size == size
   claim every offset in 0..size {
-    result[offset]
-      == words[
-        if start + offset < word_count { start + offset } else { start + offset - word_count }
-      ]
+    result[offset] == words[if start + offset < n { start + offset } else { start + offset - n }]
   }
 
   (words + words)[start..start + size]
@@ -68,17 +67,17 @@ pub spec fn Tape.is_valid(self) -> Bool {
   are_exact(@used()) and @end_time == time_after(@items(), @start_time)
 }
 
-pub fn Tape.new() -> Tape {
+pub fn Tape.new<n>() -> Tape<n> {
   claim result.is_valid() and result.items().size == 0 and result.size == 0
 
   Tape {}
 }
 
 // Returns none unless the words in use are exactly what `push` would write for some records.
-pub fn Tape.restore(words: [u16; word_count], start: Size, size: Size, start_time: u32) -> Tape? {
+pub fn Tape.restore<n>(words: [u16; n], start: Size, size: Size, start_time: u32) -> Tape<n>? {
   claim never panics
   claim (result is not none)
-    == (start < word_count and size <= capacity and are_exact(in_use(words, start, size)))
+    == (start < n and size <= n - spare_words and are_exact(in_use(words, start, size)))
   claim if result is some(tape) {
     tape.is_valid()
       and tape.words == words
@@ -87,7 +86,7 @@ pub fn Tape.restore(words: [u16; word_count], start: Size, size: Size, start_tim
       and tape.start_time == start_time
   }
 
-  if start >= word_count or size > capacity { return none }
+  if start >= n or size > n - spare_words { return none }
   tape = Tape { words, start, size, start_time }
 
   var reader = tape.reader(), checked = 0, end_time = start_time
@@ -127,20 +126,20 @@ fn Tape.word_at(self, offset: Size) -> u16 {
   require offset < @size
   claim result == @used()[offset]
 
-  @words[slot(@start + offset)]
+  @words[slot<n>(@start + offset)]
 }
 
-fn slot(position: Size) -> Size {
-  require position < 2 * word_count
-  claim result == position % word_count
+fn slot<n>(position: Size) -> Size {
+  require position < 2 * n
+  claim result == position % n
 
-  if position < word_count { position } else { position - word_count }
+  if position < n { position } else { position - n }
 }
 
 pub fn Tape.is_overfull(self) -> Bool { @size > capacity }
 
 pub fn Tape.push(edit self, record: Record) {
-  proved require @is_valid(), record.is_valid(), @size + record.words().size <= word_count
+  proved require @is_valid(), record.is_valid(), @size + record.words().size <= n
   claim never panics
   claim @is_valid() and @size == old @size + record.words().size
   claim @end_time == old @end_time +% record.gap
@@ -153,10 +152,10 @@ pub fn Tape.push(edit self, record: Record) {
 }
 
 fn Tape.push_word(edit self, word: u16) {
-  require @size < word_count
+  require @size < n
   claim @used() == (old self).used() + [word] and @size == old @size + 1
 
-  @words[slot(@start + @size)] = word
+  @words[slot<n>(@start + @size)] = word
   @size += 1
 }
 
@@ -227,7 +226,7 @@ pub fn Tape.drop_oldest(edit self) -> Symbol? {
     spec ahead = @used()
     word = @words[@start]
     prove word == ahead[0]
-    @start = slot(@start + 1)
+    @start = slot<n>(@start + 1)
     @size -= 1
     @start_time +%= gap_in(word)
     prove @used() == ahead[1..]
@@ -249,8 +248,8 @@ pub fn Tape.has_event(self, symbol: Symbol) -> Bool {
 
   end = @start + @size
   proof words_have_symbol(@records(), @start_time, symbol)
-  any_is_event(@words[@start..min(end, word_count)], symbol)
-    or any_is_event(@words[..max(end - word_count, 0)], symbol)
+  any_is_event(@words[@start..min(end, n)], symbol)
+    or any_is_event(@words[..max(end - n, 0)], symbol)
 }
 
 // The inner loop has no early exit, so that it becomes vector code.
@@ -274,9 +273,9 @@ simd fn any_is_event(words: [u16], symbol: Symbol) -> Bool {
 }
 
 // Goes through a tape, oldest first.
-pub type Reader { tape: read Tape, offset: Size, time: u32 } where offset <= tape.size
+pub type Reader<n> { tape: read Tape<n>, offset: Size, time: u32 } where offset <= tape.size
 
-pub fn Tape.reader(self) -> Reader {
+pub fn Tape.reader<n>(self) -> Reader<n> {
   claim result.remaining() == @items() and result.remaining_records() == @records()
 
   Reader { tape: self, offset: 0, time: @start_time }
@@ -314,7 +313,7 @@ fn Reader.next_record(edit self) -> Record? {
   none
 }
 
-pub Reader is Iterator {
+pub Reader<n> is Iterator {
   fn next(edit self) -> Item? {
     spec before = (old self).remaining()
     claim if result is some(item) { before == [item] + @remaining() } else { before.size == 0 }

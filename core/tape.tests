@@ -4,7 +4,7 @@ fn Tape.times(self) -> List<u32> { @reader().map(item => item.time) }
 
 test "records come back from both ends, wherever the circle joins" {
   records = [note(1, 0x8000_0100), Record.header(2, 100_000, 40), note(2, 0), note(3, 7)]
-  var tape = Tape { start: word_count - each(1..=10) }
+  var tape = Tape<word_count> { start: word_count - each(1..=10) }
   for record in records { tape.push(record) }
   expect tape.times() == [0x8000_0100, 0x8000_0128, 0x8000_0128, 0x8000_012f]
 
@@ -13,7 +13,7 @@ test "records come back from both ends, wherever the circle joins" {
 }
 
 test "dropping words keeps the times of what's left, and never splits a count" {
-  var tape = Tape { start: word_count - each(1..=7) }
+  var tape = Tape<word_count> { start: word_count - each(1..=7) }
   for record in [note(1, 1000), Record.header(1, 100_000, 5), note(2, 7)] { tape.push(record) }
 
   expect tape.drop_oldest() is none and tape.times() == [1000, 1005, 1012]
@@ -27,7 +27,7 @@ test "a search finds an event in any word that's in use, and in no other" {
   for size in 0..70 {
     for offset in -1..=size {
       is_in_use = 0 <= offset < size
-      var tape = Tape { start, size, end_time: if is_in_use { 31 } else { 0 } }
+      var tape = Tape<word_count> { start, size, end_time: if is_in_use { 31 } else { 0 } }
       tape.words[(start + offset) % word_count] = Record.event(wanted, 0).label + 31
       expect tape.has_event(wanted) == is_in_use
     }

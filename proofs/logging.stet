@@ -40,7 +40,7 @@ proof fn appending_keeps_standing(ring: Ring, step: Appended) {
 // A tape that has had to overwrite anything still has far more items than the detector looks at.
 proof fn overwriting_keeps_newest(
   step: Appended,
-  tape: Tape,
+  tape: Tape<word_count>,
   carried: Carried,
   detector: Detector,
 ) {

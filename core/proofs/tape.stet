@@ -106,7 +106,7 @@ proof fn words_are_few(records: [Record], start_time: u32) {
 }
 
 // An item takes from one to five words, and no more than three for each event.
-pub proof fn size_follows_items(tape: Tape) {
+pub proof fn size_follows_items<n>(tape: Tape<n>) {
   require tape.is_valid()
   claim tape.items().size <= tape.size <= 5 * tape.items().size
   claim tape.size <= 3 * event_total(tape.items())
