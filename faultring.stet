@@ -4,7 +4,15 @@
 
 pub module
 
-part history, image, report, truth, proofs/expansion, proofs/firsts, proofs/history, proofs/logging
+part history
+part image
+part old_image
+part report
+part truth
+part proofs/expansion
+part proofs/firsts
+part proofs/history
+part proofs/logging
 
 import crc
 import ./core/carried { Carried, allowance }
@@ -18,7 +26,7 @@ import ./core/item {
   Item, ends_repeating, ends_unfolded, event_total, folds_are_apart, has_symbol, has_whole_folds,
 }
 import ./core/record { Count, Period, Record, Symbol, max_count, max_period }
-import ./core/tape { Tape, capacity, size_follows_items, word_count }
+import ./core/tape { Tape, capacity, size_follows_items, spare_words, word_count }
 
 // Notes and faults are numbered separately, so note 5 has nothing to do with fault 5.
 pub type Event =
@@ -73,8 +81,8 @@ pub fn Ring.log(edit self, event: Event, time: Seconds) {
   claim never panics except [count_is_full]
   claim @logged == old @logged + 1
 
-  // The new event is kept, however many records are carried. So are the 306 before it, at least.
-  claim @recent_count() >= min((old self).recent_count() + 1, 307)
+  // The new event is kept, however many records are carried. So are the 251 before it, at least.
+  claim @recent_count() >= min((old self).recent_count() + 1, 252)
 
   // The ring stays true to the full log, as truth.stet defines that.
   claim every log: List<Logged> {

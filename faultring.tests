@@ -28,8 +28,8 @@ test "a full ring overwrites its oldest events" {
   var ring = Ring.new()
   ring.log_noise(1000)
   history = ring.history()
-  expect history.entries.size == 922 and history.overwritten == 78
-  expect history.entries[0] == :single(:note(78), 79)
+  expect history.entries.size == 758 and history.overwritten == 242
+  expect history.entries[0] == :single(:note(242), 243)
 }
 
 test "a fault is unresolved until it's cleared" {
@@ -119,7 +119,7 @@ test "a fold that's overwritten loses its count first, and then its last repeat"
   ring.log_repeats([:note(254), :note(255)], 500)
 
   // The fold takes five words: two for its header, one for a long gap and two for its events.
-  ring.log_noise(922 - 5)
+  ring.log_noise(758 - 5)
   expect ring.history().overwritten == 0
   ring.log_noise(1)
   expect ring.history().overwritten == 998
@@ -171,7 +171,7 @@ test "with every fault unresolved, the oldest 16 are carried and new events lose
   ring.log_noise(2000)
   history = ring.history()
   expect history.entries[..16] == List.filled_by(16, code => Entry.carried(u8(code), u32(code)))
-  expect history.entries.size == 16 + 922
+  expect history.entries.size == 16 + 758
   expect history.unresolved.count(fault => fault.first_time is none) == 240
 }
 
@@ -186,7 +186,7 @@ test "once a first record is lost, a later occurrence doesn't take its place" {
 
 test "a slot can be used by the very record that its clearing pushes out" {
   var ring = ring_with_faults(17)
-  ring.log_noise(921)
+  ring.log_noise(757)
   expect ring.history().entries[15..17] == [:carried(15, 15), :single(:fault(16), 16)]
   ring.log_repeats([:cleared(4)], 1)
   expect ring.history().entries[14..16] == [:carried(15, 15), :carried(16, 16)]

@@ -7,7 +7,7 @@ part of faultring
 
 pub const image_size = 2048
 
-const magic = "FHR1"
+const magic = "FHR2"
 const checksum_at = 4         // a u32, the CRC-32 of everything after it
 const logged_at = 8           // a u64
 const start_time_at = 16      // a u32, the time that the oldest record's gap counts from
@@ -16,8 +16,15 @@ const size_at = 22            // a u16, how many words are in use
 const unresolved_at = 24      // 32 bytes, with a bit for each fault, lowest first
 const carried_codes_at = 56   // 16 bytes, oldest first
 const carried_times_at = 72   // 16 u32s
-const carried_count_at = 136  // a byte, and then 55 that are unused
-const words_at = 192          // 928 u16s, as core/record.stet describes them
+const carried_count_at = 136  // a byte
+const version_at = 137        // a byte
+
+// The image ends with the tape's n words, which are u16s as core/record.stet describes them.
+fn words_at<n>() -> Size { image_size - 2 * n }
+
+// The checksum doesn't cover the magic. Without this, a save that was cut off just after it would
+// pass an old image off as a new one.
+const version = 2
 
 pub type BadImage = wrong_size(Size) | not_a_ring | bad_checksum | inconsistent
 
@@ -32,7 +39,19 @@ BadImage is Shown {
   }
 }
 
-pub spec fn Ring.is_saved_in(self, image: [u8]) -> Bool {
+// What an image of either version holds, if its tape has n words.
+type Records<n> { tape: Tape<n>, faults: Faults, carried: Carried, logged: Int }
+  claim @tape.is_valid() and @tape.size <= n - spare_words and has_whole_folds(@tape.items())
+  claim faults_agree(@faults, @carried, @tape.items())
+  claim surviving_total(@carried, @tape.items()) <= @logged
+
+spec fn Ring.records(self) -> Records<word_count> {
+  Records { tape: @tape, faults: @faults, carried: @carried, logged: @logged }
+}
+
+pub spec fn Ring.is_saved_in(self, image: [u8]) -> Bool { @records().are_saved_in(image) }
+
+spec fn Records.are_saved_in(self, image: [u8]) -> Bool {
   image.size == image_size
     and image.load_le64(logged_at) == @logged
     and image.load_le32(start_time_at) == @tape.start_time
@@ -52,13 +71,17 @@ spec fn has_carried(image: [u8], carried: Carried) -> Bool {
     }
 }
 
-spec fn has_words(image: [u8], words: [u16; word_count]) -> Bool {
+spec fn has_words<n>(image: [u8], words: [u16; n]) -> Bool {
   image.size == image_size
-    and every index in 0..word_count { image.load_le16(words_at + 2 * index) == words[index] }
+    and every index in 0..n { image.load_le16(words_at<n>() + 2 * index) == words[index] }
 }
 
 // This leaves out the detector, and whatever is in a slot that's free.
 pub spec fn Ring.has_contents_of(self, other: Ring) -> Bool {
+  @records().match_with(other.records())
+}
+
+spec fn Records.match_with<n>(self, other: Records<n>) -> Bool {
   identical(@tape, other.tape)
     and identical(@faults, other.faults)
     and @logged == other.logged
@@ -80,6 +103,7 @@ pub proof fn contents_say_all(ring: Ring, other: Ring) {
 pub spec fn is_intact(image: [u8]) -> Bool {
   image.size == image_size
     and image.starts_with(magic)
+    and image[version_at] == version
     and image.load_le32(checksum_at) == checksum_of(image)
 }
 
@@ -96,6 +120,7 @@ pub fn Ring.save(self) -> [u8; image_size] {
   image.store_le16(size_at, u16(@tape.size))
   image[unresolved_at..carried_codes_at].copy_from(@faults.unresolved)
   store_carried(edit image, @carried)
+  image[version_at] = version
   store_words(edit image, @tape.words)
   image.store_le32(checksum_at, checksum_of(image))
   image
@@ -119,18 +144,20 @@ fn store_carried(edit image: [u8; image_size], carried: Carried) {
 
 fn store_words(edit image: [u8; image_size], words: [u16; word_count]) {
   claim has_words(image, words)
-  claim every at in 0..words_at { image[at] == old image[at] }
+  claim every at in 0..words_at<word_count>() { image[at] == old image[at] }
 
-  for index, word in words { image.store_le16(words_at + 2 * index, word) }
+  for index, word in words { image.store_le16(words_at<word_count>() + 2 * index, word) }
 }
 
 // Returns the ring that was saved, which carries on just as it would have, even in mid-sequence.
+// It also opens an image from before there were tallies, as old_image.stet describes.
 pub fn Ring.load(image: [u8]) -> Ring fails BadImage {
   claim never panics
   claim never allocates
   claim terminates
   claim if succeeds {
-    is_intact(image) and result.is_saved_in(image) and result.logged <= 1 << 56
+    ((is_intact(image) and result.is_saved_in(image)) or is_intact_and_old(image))
+      and result.logged <= 1 << 56
   }
 
   claim every saved: Ring {
@@ -140,8 +167,14 @@ pub fn Ring.load(image: [u8]) -> Ring fails BadImage {
   }
 
   if image.size != image_size { fail :wrong_size(image.size) }
-  if not image.starts_with(magic) { fail :not_a_ring }
+  is_old = image.starts_with(old_magic)
+  if not is_old and not image.starts_with(magic) { fail :not_a_ring }
   if image.load_le32(checksum_at) != checksum_of(image) { fail :bad_checksum }
+  if image[version_at] != if is_old { old_version } else { version } { fail :inconsistent }
+
+  if is_old {
+    return upgraded(records_in<old_word_count>(image) else fail :inconsistent)
+  }
 
   ring_in(image) else fail :inconsistent
 }
@@ -162,8 +195,21 @@ fn ring_in(image: [u8]) -> Ring? {
     }
   }
 
+  Records { tape, faults, carried, logged } = try records_in<word_count>(image)
+  Ring { detector: detector_after(tape), tape, faults, carried, logged }
+}
+
+fn records_in<n>(image: [u8]) -> Records<n>? {
+  require image.size == image_size
+  claim if result is some(records) { records.are_saved_in(image) and records.logged <= 1 << 56 }
+  claim every saved: Records<n> {
+    if saved.are_saved_in(image) and saved.logged <= 1 << 56 {
+      result is some(records) and records.match_with(saved)
+    }
+  }
+
   (start, size) = (image.load_le16(start_at), image.load_le16(size_at))
-  tape = try Tape.restore(words_in(image), start, size, image.load_le32(start_time_at))
+  tape = try Tape.restore(words_in<n>(image), start, size, image.load_le32(start_time_at))
   carried = try carried_in(image)
 
   // No real count passes 2^56, and one that did might overflow at a later event.
@@ -171,18 +217,18 @@ fn ring_in(image: [u8]) -> Ring? {
   faults = Faults.restore(image[unresolved_at..carried_codes_at])
   surviving = carried.codes().size + try count_events(tape)
   if surviving > logged or not agree_on_faults(faults, carried, tape) { return none }
-  Ring { detector: detector_after(tape), tape, faults, carried, logged }
+  Records { tape, faults, carried, logged }
 }
 
-fn words_in(image: [u8]) -> [u16; word_count] {
+fn words_in<n>(image: [u8]) -> [u16; n] {
   require image.size == image_size
   claim has_words(image, result)
-  claim every saved: Ring {
+  claim every saved: Records<n> {
     if has_words(image, saved.tape.words) { result == saved.tape.words }
   }
 
-  var words = [u16(0); word_count]
-  for index in 0..word_count { words[index] = image.load_le16(words_at + 2 * index) }
+  var words = [u16(0); n]
+  for index in 0..n { words[index] = image.load_le16(words_at<n>() + 2 * index) }
   words
 }
 
@@ -201,7 +247,7 @@ fn carried_in(image: [u8]) -> Carried? {
 }
 
 // The detector isn't saved, since the records say all that it knew.
-fn detector_after<n>(tape: Tape<n>) -> Detector {
+fn detector_after(tape: Tape<word_count>) -> Detector {
   proved require has_whole_folds(tape.items())
   spec items = tape.items()
   claim result.follows(items)

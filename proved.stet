@@ -9,7 +9,7 @@ pub data Step { event: Event, time: Seconds, restarts: Bool }
 pub fn history_after(steps: [Step]) -> History {
   spec log = steps.map(step => Logged { event: step.event, time: step.time })
   claim never panics
-  claim succeeds and result.is_end_of(log) and result.recent_count() >= min(log.size, 307)
+  claim succeeds and result.is_end_of(log) and result.recent_count() >= min(log.size, 252)
   claim succeeds and result.lists_faults_of(log) and result.carries_from(log)
   claim if every n in 0..=log.size { count_unresolved(log[..n]) <= 16 } {
     succeeds and every fault in result.unresolved { fault.first_time is not none }
@@ -19,7 +19,7 @@ pub fn history_after(steps: [Step]) -> History {
   for _done, step in steps {
     invariant ring.has_logged(log[.._done])
       and ring.logged == _done
-      and ring.recent_count() >= min(_done, 307)
+      and ring.recent_count() >= min(_done, 252)
     invariant if every n in 0..=log.size { count_unresolved(log[..n]) <= 16 } {
       every code: u8 {
         not ring.is_unresolved(code) or ring.first_time(code) is not none

@@ -10,12 +10,12 @@ import ./record {
 }
 
 // This is what's left of two kilobytes after the rest of a ring's state.
-pub const word_count = 928
+pub const word_count = 764
 
 // The other words are kept free, so that an event can be written and folded before anything is
 // overwritten. That takes at most three words for the event and three for its fold, as
 // `folding.append` proves.
-const spare_words = 6
+pub const spare_words = 6
 pub const capacity = word_count - spare_words
 
 // A ring's own tape has `word_count` words. One that was saved by another version may have more.
@@ -108,6 +108,17 @@ pub fn Tape.restore<n>(words: [u16; n], start: Size, size: Size, start_time: u32
   if checked == size { Tape { ..tape, end_time } } else { none }
 }
 
+// Returns the same records on a tape of a ring's own length.
+pub fn Tape.shortened(self) -> Tape<word_count> {
+  require @size <= word_count
+  proved require @is_valid()
+  claim result.is_valid() and result.items() == @items() and result.size == @size
+
+  var words = [u16(0); word_count]
+  for offset in 0..@size { words[offset] = @word_at(offset) }
+  Tape { words, size: @size, start_time: @start_time, end_time: @end_time }
+}
+
 // Returns the offset after this record's words, or none if they aren't at `from`.
 fn Tape.skip_words_of(self, record: Record, from: Size) -> Size? {
   spec end = from + record.words().size
@@ -136,6 +147,7 @@ fn slot<n>(position: Size) -> Size {
   if position < n { position } else { position - n }
 }
 
+// Whether this has more records than a ring keeps, however long it is itself.
 pub fn Tape.is_overfull(self) -> Bool { @size > capacity }
 
 pub fn Tape.push(edit self, record: Record) {

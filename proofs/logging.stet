@@ -51,7 +51,7 @@ proof fn overwriting_keeps_newest(
     carrying.is_end_of(kept, step.items),
     kept == step.items or tape.size >= capacity - 2
 
-  claim detector.follows(kept) and event_total(kept) >= min(event_total(step.items), 307)
+  claim detector.follows(kept) and event_total(kept) >= min(event_total(step.items), 252)
   claim if step.symbol.kind is :onset { standing(carried, kept, step.symbol.code) is not :absent }
 
   size_follows_items(tape)

@@ -12,27 +12,33 @@ fn ring_after(seed: u64, count: Size) -> Ring {
 fn mend_checksum(edit image: [u8]) { image.store_le32(4, crc.crc32(0, image[8..])) }
 
 // Fault 9 is carried from time 77, and the words begin just before the circle joins, at time 1000.
-fn image_by_hand(words: [u16]) -> [u8; 2048] {
+fn image_by_hand(words: [u16], is_old: Bool = false) -> [u8; 2048] {
+  (words_at, count) = if is_old { (192, 928) } else { (520, 764) }
   var image = [u8(0); 2048]
-  image[..4].copy_from("FHR1")
+  image[..4].copy_from(if is_old { "FHR1" } else { "FHR2" })
   image.store_le64(8, 5000)
   image.store_le32(16, 1000)
-  image.store_le16(20, 927)
+  image.store_le16(20, u16(count - 1))
   image.store_le16(22, u16(words.size))
   image[25] = 0b10
   image[56] = 9
   image.store_le32(72, 77)
   image[136] = 1
-  for index, word in words { image.store_le16(192 + 2 * ((927 + index) % 928), word) }
+  image[137] = if is_old { 0 } else { 2 }
+  for index, word in words {
+    image.store_le16(words_at + 2 * ((count - 1 + index) % count), word)
+  }
+
   mend_checksum(edit image)
   image
 }
 
 test "the saved format, worked by hand" {
-  image =
-    image_by_hand([0b1110_001_0101_00011, 0x8002, 0b0_10_00001001_00000, 0b0_00_00000100_00001])
+  words: List<u16> = [0b1110_001_0101_00011, 0x8002, 0b0_10_00001001_00000, 0b0_00_00000100_00001]
+  is_old = each(false, true)
+  image = image_by_hand(words, is_old)
   ring = Ring.load(image)
-  expect ring.save() == image
+  expect is_old or ring.save() == image
   expect ring.history().overwritten == 5000 - 13
   expect ring.history().entries == [
     :carried(9, 77),
@@ -63,7 +69,7 @@ test "saving and loading changes nothing that happens afterward" (seed: u64) {
 test "a ring loads when an overwritten header has left a long run unfolded" {
   var ring = Ring.new()
   for code in ("baaaaaaa".repeat(3) + "aaaaaa").bytes { ring.log(:note(code), 0) }
-  for index in 0..922 - 14 { ring.log(:note(u8(index % 50)), 0) }
+  for index in 0..758 - 14 { ring.log(:note(u8(index % 50)), 0) }
   expect ring.history().entries[1..14].all(entry => entry == :single(:note('a'), 0))
   expect Ring.load(ring.save()).history() == ring.history()
 }
@@ -92,6 +98,8 @@ test "a save that's cut off partway is refused" {
 }
 
 test "impossible records are refused" {
+  is_old = each(false, true)
+  too_many = if is_old { 923 } else { 759 }
   cases: List<List<u16>> = [
     [0x8001],                     // a gap with no event
     [0x8001, 0x8001, 0],          // the same part of a gap twice
@@ -104,14 +112,16 @@ test "impossible records are refused" {
     [0b0_01_00001001_00000],      // a second first record of the carried fault
     [0b0_11_00001001_00000],      // the clearing of the carried fault
     [0b0_01_00000001_00000],      // the first record of a fault that isn't unresolved
-    List.filled(923, u16(0)),     // no room for the next event
+    List.filled(too_many, 0),     // no room for the next event
   ]
 
-  for words in cases { expect Ring.load(image_by_hand(words)) fails :inconsistent }
+  for words in cases {
+    expect Ring.load(image_by_hand(words, is_old)) fails :inconsistent
+  }
 }
 
 test "fields that are out of range are refused" {
-  var image = image_by_hand([])
+  var image = image_by_hand([], is_old: each(false, true))
   image[each(15, 21, 23, 136)] = 17
   mend_checksum(edit image)
   expect Ring.load(image) fails :inconsistent

@@ -1,4 +1,5 @@
 // Compares the ring with a plain version that's made of lists, and with the full log.
+import crc
 import faultring { Entry, Event, Fold, History, Ring, Seconds, Unresolved }
 import random
 import ./workload { Stamped }
@@ -9,6 +10,7 @@ data Logged { number: Size, event: Event, is_first: Bool, time: Seconds, gap: Se
 data Group { events: List<Logged>, period: Size = 1 }
 
 data Model {
+  room: Int = 758,
   groups: List<Group> = [],
   words: Int = 0,
   carried: List<Logged> = [],
@@ -54,7 +56,11 @@ fn Model.log(edit self, event: Event, time: Seconds) {
 
   @insert(@groups.size, Group { events: [logged] })
   @fold()
-  while @words - gap_words(@groups[0].events[0].gap) > 922 { @overwrite_oldest() }
+  @make_room()
+}
+
+fn Model.make_room(edit self) {
+  while @words - gap_words(@groups[0].events[0].gap) > @room { @overwrite_oldest() }
 }
 
 fn Model.insert(edit self, at: Size, take group: Group) {
@@ -208,9 +214,9 @@ test "a full ring agrees with the model as a fold passes 32,768 repeats, and is 
   expect pair.ring.history().entries.last() is some(:folded(fold)) and fold.repeats == 32_790
 
   // Each of these takes one word, so the fold is cut at every place that it can be.
-  for index in 0..925 {
+  for index in 0..761 {
     pair.log(:note(u8(10 + index % 200)), 1)
-    if index >= 880 {
+    if index >= 716 {
       expect Ring.load(pair.ring.save()).history() == pair.model.history()
     }
   }
@@ -228,7 +234,7 @@ test "a sequence that repeats for months pushes out only a few events" (seed: u6
     })
 
     var ring = Ring.new(), time = Seconds(0)
-    for index in 0..922 { ring.log(:note(u8(index % 251)), time) }
+    for index in 0..758 { ring.log(:note(u8(index % 251)), time) }
     for index in 0..3000 {
       time += u32(rng.below(7200))
       ring.log(sequence[index % period], time)
@@ -268,4 +274,93 @@ test "after the carried records, the history is exactly the end of the full log"
   }
 
   expect at == run.size
+}
+
+// The words of one record, as core/record.stet describes them.
+fn words_for(label: u32, gap: u32, count: u32 = 0) -> List<u16> {
+  extras: [(u32, u32); 4] = [
+    (0xc000, gap >> 19),
+    (0x8000, gap / 32 % 16_384),
+    (0xf800, count >> 15),
+    (0xf000, count / 16 % 2048),
+  ]
+  extras.filter(((_, bits)) => bits != 0).map(((tag, bits)) => u16(tag + bits))
+    + [u16(label + count % 16 * 32 + gap % 32)]
+}
+
+fn Logged.words(self, gap: Seconds) -> List<u16> {
+  (kind, code): (u32, u8) = match @event {
+    :note(code) => (0, code)
+    :fault(code) => (if @is_first { 1 } else { 2 }, code)
+    :cleared(code) => (3, code)
+  }
+
+  words_for(kind * 8192 + u32(code) * 32, gap)
+}
+
+// What the version before tallies would have saved, if its circle began at `start`.
+fn Model.old_image(self, start: Size) -> [u8; 2048] {
+  start_time = @groups[0].events[0].time
+  var words = List<u16>(), time = start_time
+  for group in @groups {
+    if group.events.size > 1 {
+      count = u32(group.events.size / group.period - 1)
+      words += words_for(0xe000 + u32(group.period - 1) * 512, group.events[0].time -% time, count)
+      time = group.events[0].time
+    }
+
+    for logged in group.events.last_items(group.period) {
+      words += logged.words(logged.time -% time)
+      time = logged.time
+    }
+  }
+
+  var image = [u8(0); 2048]
+  image[..4].copy_from("FHR1")
+  image.store_le64(8, u64(@count))
+  image.store_le32(16, start_time)
+  image.store_le16(20, u16(start))
+  image.store_le16(22, u16(words.size))
+  for code, _ in @firsts { image[24 + code / 8] |= u8(1) << (code % 8) }
+  for slot, first in @carried {
+    if first.event is :fault(code) { image[56 + slot] = code }
+    image.store_le32(72 + 4 * slot, first.time)
+  }
+
+  image[136] = u8(@carried.size)
+  for index, word in words { image.store_le16(192 + 2 * ((start + index) % 928), word) }
+  image.store_le32(4, crc.crc32(0, image[8..]))
+  image
+}
+
+test "an old image opens as the plain version does, and goes on like it" (seed: u64) {
+  set_time_limit(120s)
+  var rng = random.new(seed), model = Model { room: 922 }
+  run = workload.generate(seed, 5000)
+  update_at = 1 + rng.below([500, 4000, 4000][rng.below(3)])
+  for step in run[..update_at] { model.log(step.event, step.time) }
+
+  var ring = Ring.load(model.old_image(start: rng.below(928)))
+  model.room = 758
+  model.make_room()
+  for index, step in run[update_at..] {
+    if index % 100 == 0 {
+      expect ring.history() == model.history()
+      ring = Ring.load(ring.save())
+    }
+
+    ring.log(step.event, step.time)
+    model.log(step.event, step.time)
+  }
+
+  expect ring.history() == model.history()
+}
+
+test "an old record that's cleared at the very end takes no slot from those after it" {
+  var model = Model { room: 922 }
+  for code in u8(0)..17 { model.log(:fault(code), code) }
+  for index in 0..904 { model.log(:note(u8(index % 200)), 20) }
+  model.log(:cleared(0), 20)
+  expect Ring.load(model.old_image(start: 900)).history().entries[..16]
+    == List.filled_by(16, slot => Entry.carried(u8(slot + 1), u32(slot + 1)))
 }
