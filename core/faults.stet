@@ -14,7 +14,7 @@ pub fn Faults.restore(unresolved: [u8]) -> Faults {
   faults
 }
 
-fn bit_of(code: u8) -> u8 { u8(1) << (code % 8) }
+pub fn bit_of(code: u8) -> u8 { u8(1) << (code % 8) }
 
 pub fn Faults.is_unresolved(self, code: u8) -> Bool { (@unresolved[code / 8] & bit_of(code)) != 0 }
 
