@@ -14,6 +14,7 @@ part proofs/firsts
 part proofs/history
 part proofs/logging
 
+import arrays
 import crc
 import ./core/carried { Carried, allowance }
 import ./core/carrying { faults_agree, standing, surviving_total }
@@ -26,6 +27,7 @@ import ./core/item {
   Item, ends_repeating, ends_unfolded, event_total, folds_are_apart, has_symbol, has_whole_folds,
 }
 import ./core/record { Count, Period, Record, Symbol, max_count, max_period }
+import ./core/tallies { Counts, Tallies, place_count }
 import ./core/tape { Tape, capacity, size_follows_items, spare_words, word_count }
 
 // Notes and faults are numbered separately, so note 5 has nothing to do with fault 5.
@@ -37,10 +39,14 @@ pub type Event =
 // A reading of the appliance's clock, which may count from any moment and may go backward.
 pub type Seconds = u32
 
+// How often a fault was logged, and when.
+pub type Tally = tallies.Tally
+
 pub type Ring {
   tape: Tape<word_count>,
   faults: Faults,
   carried: Carried,
+  tallies: Tallies,
   detector: Detector,
   pub readonly logged: Int,  // how many events have ever been logged
 }
@@ -69,6 +75,7 @@ pub fn Ring.new() -> Ring {
     tape: Tape.new(),
     faults: Faults.new(),
     carried: Carried.new(),
+    tallies: Tallies.new(),
     detector: Detector.new(),
     logged: 0,
   }
@@ -118,6 +125,7 @@ pub fn Ring.log(edit self, event: Event, time: Seconds) {
   }
 
   symbol = track_faults(edit @faults, edit @carried, event)
+  if event is :fault(code) { @tallies.add(code, time, symbol.kind is :onset, @faults) }
   folding.append(edit @tape, edit @detector, symbol, time)
   spec step = Appended { symbol, time, carried: @carried, items: @tape.items() }
   proof appending_keeps_standing(old self, step)
@@ -149,3 +157,6 @@ inline fn track_faults(edit faults: Faults, edit carried: Carried, event: Event)
 
 // Returns whether this fault has been logged since it was last cleared.
 pub fn Ring.is_unresolved(self, code: u8) -> Bool { @faults.is_unresolved(code) }
+
+// Returns none if this fault was never logged, or has no place among the 16 tallies.
+pub fn Ring.tally(self, code: u8) -> Tally? { @tallies.get(code) }

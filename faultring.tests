@@ -195,3 +195,8 @@ test "a slot can be used by the very record that its clearing pushes out" {
 test "a ring takes no more than two kilobytes of memory" {
   expect bytes.memory_size(Ring.new()) is some(size) and 2 * word_count < size <= 2048
 }
+
+test "the tallies leave the tape all the room that there is" {
+  // A ring grows by 8 bytes at a time, and memory_size counts 8 more than a list's item takes.
+  expect bytes.memory_size(List.filled(16_384, Ring.new())) is some(size) and size / 16_384 == 2040
+}

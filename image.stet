@@ -1,7 +1,7 @@
 // Saves a ring as 2,048 bytes, and loads it again. Numbers are little-endian.
 //
-// The words keep their places in the circle, so an event changes few bytes of the image. Memory
-// that wears out, such as an EEPROM, only needs those written.
+// The words keep their places in the circle, and the tallies keep theirs, so an event changes few
+// bytes of the image. Memory that wears out, such as an EEPROM, only needs those written.
 
 part of faultring
 
@@ -18,6 +18,12 @@ const carried_codes_at = 56   // 16 bytes, oldest first
 const carried_times_at = 72   // 16 u32s
 const carried_count_at = 136  // a byte
 const version_at = 137        // a byte
+const tally_count_at = 138    // a byte
+const past_known_at = 139     // a byte, which is 0 if the ring came from an old image, and else 1
+const missed_at = 140         // 32 bytes, with a bit for each fault, as core/tallies.stet describes
+const tally_codes_at = 172    // 16 bytes
+const tally_ages_at = 188     // 16 bytes
+const tally_counts_at = 204   // 4 u32s for each of 16 Counts, and then 60 bytes that are unused
 
 // The image ends with the tape's n words, which are u16s as core/record.stet describes them.
 fn words_at<n>() -> Size { image_size - 2 * n }
@@ -121,6 +127,7 @@ pub fn Ring.save(self) -> [u8; image_size] {
   image[unresolved_at..carried_codes_at].copy_from(@faults.unresolved)
   store_carried(edit image, @carried)
   image[version_at] = version
+  store_tallies(edit image, @tallies)
   store_words(edit image, @tape.words)
   image.store_le32(checksum_at, checksum_of(image))
   image
@@ -140,6 +147,22 @@ fn store_carried(edit image: [u8; image_size], carried: Carried) {
 
   image[carried_codes_at..carried_codes_at + carried.codes().size].copy_from(carried.codes())
   image[carried_count_at] = u8(carried.codes().size)
+}
+
+fn store_tallies(edit image: [u8; image_size], tallies: Tallies) {
+  for place, counts in tallies.counts {
+    at = tally_counts_at + 16 * place
+    image.store_le32(at, counts.count)
+    image.store_le32(at + 4, counts.spells)
+    image.store_le32(at + 8, counts.counted_from)
+    image.store_le32(at + 12, counts.last_time)
+  }
+
+  image[tally_count_at] = tallies.size
+  image[past_known_at] = u8(tallies.is_past_known)
+  image[missed_at..tally_codes_at].copy_from(tallies.missed)
+  image[tally_codes_at..tally_ages_at].copy_from(tallies.codes)
+  image[tally_ages_at..tally_counts_at].copy_from(tallies.ages)
 }
 
 fn store_words(edit image: [u8; image_size], words: [u16; word_count]) {
@@ -196,7 +219,14 @@ fn ring_in(image: [u8]) -> Ring? {
   }
 
   Records { tape, faults, carried, logged } = try records_in<word_count>(image)
-  Ring { detector: detector_after(tape), tape, faults, carried, logged }
+  Ring {
+    detector: detector_after(tape),
+    tape,
+    faults,
+    carried,
+    tallies: try tallies_in(image),
+    logged,
+  }
 }
 
 fn records_in<n>(image: [u8]) -> Records<n>? {
@@ -244,6 +274,32 @@ fn carried_in(image: [u8]) -> Carried? {
   }
 
   carried
+}
+
+fn tallies_in(image: [u8]) -> Tallies? {
+  require image.size == image_size
+
+  if image[past_known_at] > 1 { return none }
+  Tallies.restore(
+    codes: arrays.filled_by(place => image[tally_codes_at + place]),
+    counts: arrays.filled_by(place => counts_in(image, place)),
+    ages: arrays.filled_by(place => image[tally_ages_at + place]),
+    missed: arrays.filled_by(index => image[missed_at + index]),
+    size: image[tally_count_at],
+    is_past_known: image[past_known_at] == 1,
+  )
+}
+
+fn counts_in(image: [u8], place: Size) -> Counts {
+  require image.size == image_size, place < place_count
+
+  at = tally_counts_at + 16 * place
+  Counts {
+    count: image.load_le32(at),
+    spells: image.load_le32(at + 4),
+    counted_from: image.load_le32(at + 8),
+    last_time: image.load_le32(at + 12),
+  }
 }
 
 // The detector isn't saved, since the records say all that it knew.

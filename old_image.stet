@@ -20,5 +20,12 @@ fn upgraded(saved: Records<old_word_count>) -> Ring {
   carrying.overwrite_oldest(edit long_tape, edit carried)
 
   tape = long_tape.shortened()
-  Ring { detector: detector_after(tape), tape, faults: saved.faults, carried, logged: saved.logged }
+  Ring {
+    detector: detector_after(tape),
+    tape,
+    faults: saved.faults,
+    carried,
+    tallies: Tallies.new(is_past_known: false),
+    logged: saved.logged,
+  }
 }

@@ -38,7 +38,25 @@ pub type Tallies {
   pub readonly is_past_known: Bool = true,
 } where size <= place_count
 
-pub fn Tallies.new() -> Tallies { Tallies {} }
+pub fn Tallies.new(is_past_known: Bool = true) -> Tallies { Tallies { is_past_known } }
+
+// Returns none if the fields contradict each other.
+pub fn Tallies.restore(
+  codes: [u8; place_count],
+  counts: [Counts; place_count],
+  ages: [u8; place_count],
+  missed: [u8; 32],
+  size: u8,
+  is_past_known: Bool,
+) -> Tallies? {
+  if size > place_count { return none }
+  for place in 0..Int(size) {
+    if ages[place] >= size or not (1 <= counts[place].spells <= counts[place].count) { return none }
+    if codes[..place].has(codes[place]) or ages[..place].has(ages[place]) { return none }
+  }
+
+  Tallies { codes, counts, ages, missed, size, is_past_known }
+}
 
 fn Tallies.has_missed(self, code: u8) -> Bool { (@missed[code / 8] & bit_of(code)) != 0 }
 

@@ -1,5 +1,5 @@
 import crc
-import faultring { BadImage, Ring }
+import faultring { BadImage, Ring, Tally }
 import random
 import ./workload
 
@@ -49,6 +49,79 @@ test "the saved format, worked by hand" {
       last_time: 1068,
     }),
   ]
+}
+
+// Fault 9 has a tally, and fault 10 a later one that's partial. Fault 11 was seen, and has none.
+fn tallies_by_hand() -> [u8; 2048] {
+  var image = image_by_hand([])
+  image[138] = 2
+  image[139] = 1
+  image[141] = 0b1100
+  image[172..174].copy_from([9, 10])
+  image[188..190].copy_from([1, 0])
+  for index, number in [u32(300), 2, 50, 90, 1, 1, 95, 95] {
+    image.store_le32(204 + 4 * index, number)
+  }
+
+  mend_checksum(edit image)
+  image
+}
+
+test "the saved tallies, worked by hand" {
+  ring = Ring.load(tallies_by_hand())
+  expect ring.save() == tallies_by_hand()
+  expect ring.tally(9)
+    == Tally { code: 9, count: 300, spells: 2, counted_from: 50, last_time: 90, is_partial: false }
+  expect ring.tally(10)
+    == Tally { code: 10, count: 1, spells: 1, counted_from: 95, last_time: 95, is_partial: true }
+  expect ring.tally(11) is none
+}
+
+test "impossible tallies are refused" {
+  cases: List<(Int, u8)> = [
+    (138, 17),  // more tallies than places
+    (139, 2),   // a past that's neither known nor unknown
+    (173, 9),   // two tallies of one fault
+    (188, 0),   // two tallies that are both the latest
+    (188, 2),   // a tally that's older than two others
+    (224, 0),   // no spells
+    (224, 2),   // more spells than occurrences
+  ]
+
+  for (at, byte) in cases {
+    var image = tallies_by_hand()
+    image[at] = byte
+    mend_checksum(edit image)
+    expect Ring.load(image) fails :inconsistent
+  }
+}
+
+test "a tally that would pass its limit is partial, even after a save" {
+  var image = tallies_by_hand()
+  image.store_le32(204, 0xffff_ffff)
+  mend_checksum(edit image)
+  var ring = Ring.load(image)
+  expect ring.tally(9)?.is_partial == false
+  ring.log(:fault(9), 2000)
+  expect Ring.load(ring.save()).tally(9) == Tally {
+    code: 9,
+    count: 0xffff_ffff,
+    spells: 2,
+    counted_from: 50,
+    last_time: 2000,
+    is_partial: true,
+  }
+}
+
+test "a fault that comes again changes few bytes of the image" {
+  var ring = Ring.new()
+  for code in u8(0)..16 { ring.log(:fault(code), 1000 * u32(code)) }
+  before = ring.save()
+  ring.log(:fault(0), 15_001)
+  after = ring.save()
+
+  // Those are the checksum, the two totals, one word, the ages, and the tally's count and time.
+  expect List.filled_by(2048, at => Int(before[at] != after[at])).sum() <= 4 + 2 + 2 + 16 + 3
 }
 
 test "saving and loading changes nothing that happens afterward" (seed: u64) {
