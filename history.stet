@@ -6,6 +6,9 @@ pub data History {
   entries: List<Entry>,          // in the order that they were logged, whatever their times say
   overwritten: Int,              // how many events are gone
   unresolved: List<Unresolved>,  // in the order that they began, and then those with no time
+  tallies: List<Tally> = [],     // the one whose last occurrence was latest comes first
+  untallied: List<u8> = [],      // the faults that were seen and have no tally, by code
+  is_past_known: Bool = true,    // false if an old image was opened, so more may have been seen
 }
 
 // The time is that of the fault's first record since it was last cleared. It's none if that record
@@ -109,7 +112,14 @@ pub fn Ring.history(self) -> History {
   proof entries_keep_total(@tape.items())
 
   overwritten = @logged - @carried.codes().size - (count_events(@tape) else never)
-  History { entries, overwritten, unresolved: @unresolved_faults() }
+  History {
+    entries,
+    overwritten,
+    unresolved: @unresolved_faults(),
+    tallies: @tallies.latest_first(),
+    untallied: @tallies.untallied(),
+    is_past_known: @tallies.is_past_known,
+  }
 }
 
 spec fn Ring.carried_as_entries(self) -> [Entry] {

@@ -26,7 +26,8 @@ pub fn day_and_time(time: Seconds) -> Text {
   "day {time / 86_400} {hour.zero_pad(2)}:{minute.zero_pad(2)}:{second.zero_pad(2)}"
 }
 
-// Lists the unresolved faults and then the entries, with your own words for events and times.
+// Lists the unresolved faults, the faults that were seen and then the entries, with your own words
+// for events and times.
 pub fn History.report(self, name_of: fn(Event) -> Text, time_text: fn(Seconds) -> Text) -> Text {
   var lines: List<Text> = ["Unresolved faults: {@unresolved.size}"]
   for fault in @unresolved {
@@ -39,6 +40,11 @@ pub fn History.report(self, name_of: fn(Event) -> Text, time_text: fn(Seconds) -
     lines.push("  {name_of(:fault(fault.code))}, {since}")
   }
 
+  at_least = if @is_past_known { "" } else { "at least " }
+  lines.push("Faults seen: {at_least}{@tallies.size + @untallied.size}")
+  for tally in @tallies { lines.push(tally_line(tally, name_of, time_text)) }
+  for code in @untallied { lines.push("  {name_of(:fault(code))}, no tally") }
+
   lines.push("History, oldest first:")
   carried_count = @entries.count(entry => entry is :carried(_, _))
   for entry in @entries[..carried_count] { lines.push(entry.line(name_of, time_text)) }
@@ -48,6 +54,13 @@ pub fn History.report(self, name_of: fn(Event) -> Text, time_text: fn(Seconds) -
 
   for entry in @entries[carried_count..] { lines.push(entry.line(name_of, time_text)) }
   lines.join("\n")
+}
+
+fn tally_line(tally: Tally, name_of: fn(Event) -> Text, time_text: fn(Seconds) -> Text) -> Text {
+  (at_least, start) = if tally.is_partial { ("at least ", "counted from") } else { ("", "first") }
+  counts = "{Int(tally.count).with_noun("time")} in {Int(tally.spells).with_noun("spell")}"
+  times = "{start} {time_text(tally.counted_from)}, last {time_text(tally.last_time)}"
+  "  {name_of(:fault(tally.code))}, {at_least}{counts}, {times}"
 }
 
 fn Entry.line(self, name_of: fn(Event) -> Text, time_text: fn(Seconds) -> Text) -> Text {

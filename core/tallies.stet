@@ -66,6 +66,17 @@ fn Tallies.place_of(self, code: u8) -> Int? { @codes[..@size].find(code) }
 
 pub fn Tallies.get(self, code: u8) -> Tally? { @tally_at(try @place_of(code)) }
 
+pub fn Tallies.latest_first(self) -> List<Tally> {
+  var places = List.filled_by(@size, place => place)
+  places.sort_by(place => @ages[place])
+  places.map(place => @tally_at(place))
+}
+
+// Returns the faults that were seen and have no tally, by code.
+pub fn Tallies.untallied(self) -> List<u8> {
+  List.filled_by(256, code => u8(code)).filter(code => @has_missed(code) and @get(code) is none)
+}
+
 fn Tallies.tally_at(self, place: Size) -> Tally {
   require place < @size
 

@@ -73,5 +73,5 @@ fn main() {
 
   // A full ring takes hundreds of lines, so this shows the two ends.
   lines = report.lines()
-  Console.print((lines.first_items(8) + ["  ..."] + lines.last_items(5)).join("\n"))
+  Console.print((lines.first_items(12) + ["  ..."] + lines.last_items(5)).join("\n"))
 }

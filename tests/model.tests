@@ -1,6 +1,6 @@
 // Compares the ring with a plain version that's made of lists, and with the full log.
 import crc
-import faultring { Entry, Event, Fold, History, Ring, Seconds, Unresolved }
+import faultring { Entry, Event, Fold, History, Ring, Seconds, Tally, Unresolved }
 import random
 import ./workload { Stamped }
 
@@ -15,6 +15,9 @@ data Model {
   words: Int = 0,
   carried: List<Logged> = [],
   firsts: Map<u8, Logged> = Map(),
+  tallies: List<Tally> = [],  // latest first
+  seen: Set<u8> = Set(),
+  is_past_known: Bool = true,
   count: Size = 0,
   time: Seconds = 0,
 }
@@ -47,7 +50,10 @@ fn Model.log(edit self, event: Event, time: Seconds) {
   @time = time
   match event {
     :note(_) => {}
-    :fault(code) => if is_first { @firsts[code] = logged }
+    :fault(code) => {
+      if is_first { @firsts[code] = logged }
+      @tally(code, time, is_first)
+    }
     :cleared(code) => {
       @firsts.retain((other, _) => other != code)
       @carried.retain(first => first.event != :fault(code))
@@ -57,6 +63,26 @@ fn Model.log(edit self, event: Event, time: Seconds) {
   @insert(@groups.size, Group { events: [logged] })
   @fold()
   @make_room()
+}
+
+fn Model.tally(edit self, code: u8, time: Seconds, is_first: Bool) {
+  is_partial = @seen.has(code) or not @is_past_known
+  @seen.add(code)
+  var tally = Tally { code, count: 1, spells: 1, counted_from: time, last_time: time, is_partial }
+  if @tallies.find_where(other => other.code == code) is some(at) {
+    was = @tallies.remove(at)
+    tally = Tally {
+      ..was,
+      count: was.count + 1,
+      spells: was.spells + u32(is_first),
+      last_time: time,
+    }
+  } else if @tallies.size == 16 {
+    at = @tallies.find_last_where(other => not @firsts.has(other.code)) else return
+    _ = @tallies.remove(at)
+  }
+
+  @tallies.insert(0, tally)
 }
 
 fn Model.make_room(edit self) {
@@ -141,6 +167,9 @@ fn Model.history(self) -> History {
     entries: entries + @groups.map(group => group.entry()),
     overwritten: oldest - @carried.size,
     unresolved: unresolved + lost.sorted().map(code => Unresolved { code, first_time: none }),
+    tallies: @tallies,
+    untallied: @seen.keys().filter(code => not @tallies.any(tally => tally.code == code)).sorted(),
+    is_past_known: @is_past_known,
   }
 }
 
@@ -151,6 +180,9 @@ test "the ring agrees with a plain version" (seed: u64) {
     ring.log(step.event, step.time)
     model.log(step.event, step.time)
     if index % 250 == 0 { expect ring.history() == model.history() }
+    if step.event is :fault(code) {
+      expect ring.tally(code) == model.tallies.first_where(tally => tally.code == code)
+    }
   }
 
   expect ring.history() == model.history()
@@ -341,6 +373,9 @@ test "an old image opens as the plain version does, and goes on like it" (seed: 
   for step in run[..update_at] { model.log(step.event, step.time) }
 
   var ring = Ring.load(model.old_image(start: rng.below(928)))
+  model.tallies = []
+  model.seen = Set()
+  model.is_past_known = false
   model.room = 758
   model.make_room()
   for index, step in run[update_at..] {
