@@ -25,7 +25,23 @@ fn upgraded(saved: Records<old_word_count>) -> Ring {
     tape,
     faults: saved.faults,
     carried,
-    tallies: Tallies.new(is_past_known: false),
+    tallies: tallies_after(saved),
     logged: saved.logged,
   }
+}
+
+// Nothing is tallied, but each fault that the image shows has been seen, even if its records are
+// about to be overwritten. A clearing doesn't show one, as it doesn't in a new ring.
+fn tallies_after(saved: Records<old_word_count>) -> Tallies {
+  var found = Tallies.new(is_past_known: false)
+  for number in 0..256 {
+    code = u8(number)
+    if saved.faults.is_unresolved(code)
+        or saved.tape.has_event(Symbol { kind: :onset, code })
+        or saved.tape.has_event(Symbol { kind: :recurrence, code }) {
+      found.miss(code)
+    }
+  }
+
+  found
 }

@@ -60,7 +60,8 @@ pub fn Tallies.restore(
 
 fn Tallies.has_missed(self, code: u8) -> Bool { (@missed[code / 8] & bit_of(code)) != 0 }
 
-fn Tallies.miss(edit self, code: u8) { @missed[code / 8] |= bit_of(code) }
+// Remembers that this fault has occurrences which no tally counts.
+pub fn Tallies.miss(edit self, code: u8) { @missed[code / 8] |= bit_of(code) }
 
 fn Tallies.place_of(self, code: u8) -> Int? { @codes[..@size].find(code) }
 

@@ -365,6 +365,20 @@ fn Model.old_image(self, start: Size) -> [u8; 2048] {
   image
 }
 
+fn Model.update_firmware(edit self) {
+  @tallies = []
+  @is_past_known = false
+  @seen = Set.of(@firsts.keys())
+  for group in @groups {
+    for logged in group.events {
+      if logged.event is :fault(code) { @seen.add(code) }
+    }
+  }
+
+  @room = 758
+  @make_room()
+}
+
 test "an old image opens as the plain version does, and goes on like it" (seed: u64) {
   set_time_limit(120s)
   var rng = random.new(seed), model = Model { room: 922 }
@@ -373,11 +387,7 @@ test "an old image opens as the plain version does, and goes on like it" (seed: 
   for step in run[..update_at] { model.log(step.event, step.time) }
 
   var ring = Ring.load(model.old_image(start: rng.below(928)))
-  model.tallies = []
-  model.seen = Set()
-  model.is_past_known = false
-  model.room = 758
-  model.make_room()
+  model.update_firmware()
   for index, step in run[update_at..] {
     if index % 100 == 0 {
       expect ring.history() == model.history()
@@ -398,4 +408,18 @@ test "an old record that's cleared at the very end takes no slot from those afte
   model.log(:cleared(0), 20)
   expect Ring.load(model.old_image(start: 900)).history().entries[..16]
     == List.filled_by(16, slot => Entry.carried(u8(slot + 1), u32(slot + 1)))
+}
+
+test "a fault is seen if an old image has it at all, and a clearing alone doesn't count" {
+  var model = Model { room: 922 }
+  model.log(:fault(1), 0)  // This is overwritten before the save.
+  model.log(:fault(2), 0)  // So is this, which leaves only its second occurrence.
+  for event in [Event.fault(2), :cleared(2), :cleared(1), :fault(3), :cleared(3)] {
+    model.log(event, 0)
+  }
+
+  for index in 0..917 { model.log(:note(u8(index % 200)), 20) }
+
+  history = Ring.load(model.old_image(start: 0)).history()
+  expect history.entries.all(entry => entry is :single(:note(_), _)) and history.untallied == [2, 3]
 }

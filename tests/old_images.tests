@@ -12,6 +12,30 @@ test "an old image that fits keeps all its entries" {
     == [:single(:fault(24), 10), :single(:fault(7), 20), :single(:cleared(7), 30)]
 }
 
+test "an old image has no tallies, and all that come later are partial" {
+  restarts = each(false, true)
+  var ring = Ring.load(three_events)
+  expect "{ring.history()}".contains(
+    "\nFaults seen: at least 2\n  fault 7, no tally\n  fault 24, no tally\nHistory"
+  )
+
+  if restarts { ring = Ring.load(ring.save()) }
+  ring.log(:fault(24), 40)
+  if restarts { ring = Ring.load(ring.save()) }
+  ring.log(:fault(8), 50)
+  expect ring.tally(8) is some(tally) and tally.first_time() is none
+  expect "{Ring.load(ring.save()).history()}".starts_with("""
+    Unresolved faults: 2
+      fault 24, since day 0 00:00:10
+      fault 8, since day 0 00:00:50
+    Faults seen: at least 3
+      fault 8, at least 1 time in 1 spell, counted from day 0 00:00:50, last day 0 00:00:50
+      fault 24, at least 1 time in 1 spell, counted from day 0 00:00:40, last day 0 00:00:40
+      fault 7, no tally
+    History, oldest first:
+    """)
+}
+
 test "a full old image loses its oldest notes, and carries its fault" {
   ring = Ring.load(full)
   history = ring.history()
