@@ -55,6 +55,7 @@ pub type Ring {
   claim @detector.follows(@tape.items())
   claim faults_agree(@faults, @carried, @tape.items())
   claim surviving_total(@carried, @tape.items()) <= @logged
+  claim @tallies.is_valid()
 
 // The time of this fault's first record since it was last cleared, if the ring still has it. This
 // is the time that `history` gives.

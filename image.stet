@@ -55,7 +55,9 @@ spec fn Ring.records(self) -> Records<word_count> {
   Records { tape: @tape, faults: @faults, carried: @carried, logged: @logged }
 }
 
-pub spec fn Ring.is_saved_in(self, image: [u8]) -> Bool { @records().are_saved_in(image) }
+pub spec fn Ring.is_saved_in(self, image: [u8]) -> Bool {
+  @records().are_saved_in(image) and has_tallies(image, @tallies)
+}
 
 spec fn Records.are_saved_in(self, image: [u8]) -> Bool {
   image.size == image_size
@@ -77,6 +79,16 @@ spec fn has_carried(image: [u8], carried: Carried) -> Bool {
     }
 }
 
+spec fn has_tallies(image: [u8], tallies: Tallies) -> Bool {
+  image.size == image_size
+    and image[tally_count_at] == tallies.size
+    and image[past_known_at] == u8(tallies.is_past_known)
+    and image[missed_at..tally_codes_at] == tallies.missed
+    and image[tally_codes_at..tally_ages_at] == tallies.codes
+    and image[tally_ages_at..tally_counts_at] == tallies.ages
+    and every place in 0..place_count { counts_in(image, place) == tallies.counts[place] }
+}
+
 spec fn has_words<n>(image: [u8], words: [u16; n]) -> Bool {
   image.size == image_size
     and every index in 0..n { image.load_le16(words_at<n>() + 2 * index) == words[index] }
@@ -84,7 +96,7 @@ spec fn has_words<n>(image: [u8], words: [u16; n]) -> Bool {
 
 // This leaves out the detector, and whatever is in a slot that's free.
 pub spec fn Ring.has_contents_of(self, other: Ring) -> Bool {
-  @records().match_with(other.records())
+  @records().match_with(other.records()) and identical(@tallies, other.tallies)
 }
 
 spec fn Records.match_with<n>(self, other: Records<n>) -> Bool {
@@ -150,6 +162,9 @@ fn store_carried(edit image: [u8; image_size], carried: Carried) {
 }
 
 fn store_tallies(edit image: [u8; image_size], tallies: Tallies) {
+  claim has_tallies(image, tallies)
+  claim every at in 0..tally_count_at { image[at] == old image[at] }
+
   for place, counts in tallies.counts {
     at = tally_counts_at + 16 * place
     image.store_le32(at, counts.count)
@@ -278,6 +293,12 @@ fn carried_in(image: [u8]) -> Carried? {
 
 fn tallies_in(image: [u8]) -> Tallies? {
   require image.size == image_size
+  claim if result is some(found) { found.is_valid() and has_tallies(image, found) }
+  claim every saved: Tallies {
+    if saved.is_valid() and has_tallies(image, saved) {
+      result is some(found) and identical(found, saved)
+    }
+  }
 
   if image[past_known_at] > 1 { return none }
   Tallies.restore(

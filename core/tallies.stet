@@ -38,7 +38,42 @@ pub type Tallies {
   pub readonly is_past_known: Bool = true,
 } where size <= place_count
 
-pub fn Tallies.new(is_past_known: Bool = true) -> Tallies { Tallies { is_past_known } }
+// This isn't a claim on the type, since it's false partway through `add`.
+pub spec fn Tallies.is_valid(self) -> Bool { are_valid(@codes, @counts, @ages, @size) }
+
+pub spec fn are_valid(
+  codes: [u8; place_count],
+  counts: [Counts; place_count],
+  ages: [u8; place_count],
+  size: Int,
+) -> Bool {
+  size <= place_count and every place in 0..size {
+    ages[place] < size
+      and 1 <= counts[place].spells <= counts[place].count
+      and every earlier in 0..place {
+        codes[earlier] != codes[place] and ages[earlier] != ages[place]
+      }
+  }
+}
+
+pub spec fn Tallies.has_seen(self, code: u8) -> Bool { @has_missed(code) or @get(code) is not none }
+
+// Whether both faults have tallies, and the first one's last occurrence is the later.
+pub spec fn Tallies.is_later(self, code: u8, other: u8) -> Bool {
+  @place_of(code) is some(place) and @place_of(other) is some(its) and @ages[place] < @ages[its]
+}
+
+// Whether a place is free, or else holds a fault that's resolved.
+pub spec fn Tallies.has_room(self, faults: Faults) -> Bool {
+  @size < place_count or any place in 0..Int(@size) { not faults.is_unresolved(@codes[place]) }
+}
+
+pub fn Tallies.new(is_past_known: Bool = true) -> Tallies {
+  claim result.is_valid() and result.size == 0 and result.is_past_known == is_past_known
+  claim every code: u8 { not result.has_seen(code) }
+
+  Tallies { is_past_known }
+}
 
 // Returns none if the fields contradict each other.
 pub fn Tallies.restore(
@@ -49,6 +84,11 @@ pub fn Tallies.restore(
   size: u8,
   is_past_known: Bool,
 ) -> Tallies? {
+  claim (result is not none) == are_valid(codes, counts, ages, size)
+  claim if result is some(restored) {
+    identical(restored, Tallies { codes, counts, ages, missed, size, is_past_known })
+  }
+
   if size > place_count { return none }
   for place in 0..Int(size) {
     if ages[place] >= size or not (1 <= counts[place].spells <= counts[place].count) { return none }
@@ -61,20 +101,56 @@ pub fn Tallies.restore(
 fn Tallies.has_missed(self, code: u8) -> Bool { (@missed[code / 8] & bit_of(code)) != 0 }
 
 // Remembers that this fault has occurrences which no tally counts.
-pub fn Tallies.miss(edit self, code: u8) { @missed[code / 8] |= bit_of(code) }
+pub fn Tallies.miss(edit self, code: u8) {
+  claim every other: u8 {
+    @has_missed(other) == (other == code or (old self).has_missed(other))
+  }
+
+  @missed[code / 8] |= bit_of(code)
+}
 
 fn Tallies.place_of(self, code: u8) -> Int? { @codes[..@size].find(code) }
 
 pub fn Tallies.get(self, code: u8) -> Tally? { @tally_at(try @place_of(code)) }
 
 pub fn Tallies.latest_first(self) -> List<Tally> {
+  proved require @is_valid()
+  claim every tally in result { @get(tally.code) == tally }
+  claim every code: u8 {
+    result.count(tally => tally.code == code) == Int(@get(code) is not none)
+  }
+
+  claim every at in 1..result.size { @is_later(result[at - 1].code, result[at].code) }
+
   var places = List.filled_by(@size, place => place)
+  prove places.map(place => @codes[place]) == @codes[..@size]
+  prove every code: u8 {
+    @codes[..@size].count_of(code) == Int(@get(code) is not none)
+  }
+
+  prove every code: u8 {
+    places.count(place => @codes[place] == code) == Int(@get(code) is not none)
+  }
+
   places.sort_by(place => @ages[place])
-  places.map(place => @tally_at(place))
+  prove every code: u8 {
+    places.count(place => @codes[place] == code) == Int(@get(code) is not none)
+  }
+
+  found = places.map(place => @tally_at(place))
+  prove every code: u8 {
+    found.count(tally => tally.code == code) == places.count(place => @codes[place] == code)
+  }
+
+  found
 }
 
 // Returns the faults that were seen and have no tally, by code.
 pub fn Tallies.untallied(self) -> List<u8> {
+  claim every code: u8 {
+    result.count_of(code) == Int(@has_seen(code) and @get(code) is none)
+  }
+
   List.filled_by(256, code => u8(code)).filter(code => @has_missed(code) and @get(code) is none)
 }
 
@@ -87,8 +163,71 @@ fn Tallies.tally_at(self, place: Size) -> Tally {
   Tally { code, count, spells, counted_from, last_time, is_partial }
 }
 
+// Whether the fault's own tally has one more occurrence than it had, or else a new one if there was
+// room. It's only partial if it misses something.
+pub spec fn Tallies.has_counted(
+  self,
+  before: Tallies,
+  code: u8,
+  time: u32,
+  begins_spell: Bool,
+  faults: Faults,
+) -> Bool {
+  now = @get(code) else return before.get(code) is none and not before.has_room(faults)
+  now.last_time == time
+    and if before.get(code) is some(was) {
+      now.count == min(was.count + 1, max_tally)
+        and now.spells == min(was.spells + Int(begins_spell), max_tally)
+        and now.counted_from == was.counted_from
+        and now.is_partial == (was.is_partial or was.count == max_tally)
+    } else {
+      now.count == 1
+        and now.spells == 1
+        and now.counted_from == time
+        and now.is_partial == (before.has_seen(code) or not before.is_past_known)
+    }
+}
+
+// Whether every other tally is as it was, unless this fault needed its place and it was the
+// earliest of those that are resolved.
+pub spec fn Tallies.keeps_others(self, before: Tallies, code: u8, faults: Faults) -> Bool {
+  every other: u8 {
+    other == code
+      or @get(other) == before.get(other)
+      or (@get(other) is none
+        and before.get(code) is none
+        and before.size == place_count
+        and not faults.is_unresolved(other)
+        and every third: u8 {
+          faults.is_unresolved(third) or not before.is_later(other, third)
+        })
+  }
+}
+
+// Whether any tally of this fault is now the latest, and the others are in the order that they
+// were.
+pub spec fn Tallies.puts_first(self, before: Tallies, code: u8) -> Bool {
+  every later: u8 {
+    every earlier: u8 {
+      if @is_later(later, earlier) {
+        earlier != code and (later == code or before.is_later(later, earlier))
+      }
+    }
+  }
+}
+
 // Counts one occurrence of a fault. `faults` says which tallies have to keep their places.
 pub fn Tallies.add(edit self, code: u8, time: u32, begins_spell: Bool, faults: Faults) {
+  proved require @is_valid()
+  claim never panics
+  claim @is_valid() and @is_past_known == old @is_past_known
+  claim @has_counted(old self, code, time, begins_spell, faults)
+  claim @keeps_others(old self, code, faults)
+  claim @puts_first(old self, code)
+  claim every other: u8 {
+    @has_seen(other) == (other == code or (old self).has_seen(other))
+  }
+
   if @place_of(code) is some(place) {
     @count_again(place, time, begins_spell)
     @make_latest(place)
@@ -125,6 +264,10 @@ fn Tallies.count_again(edit self, place: Size, time: u32, begins_spell: Bool) {
 
 fn Tallies.make_latest(edit self, place: Size) {
   require place < @size
+  claim every other in 0..Int(@size) {
+    was = old @ages[other]
+    @ages[other] == if other == place { 0 } else if was < old @ages[place] { was + 1 } else { was }
+  }
 
   own_age = @ages[place]
   for edit age in @ages[..@size] {
@@ -136,6 +279,14 @@ fn Tallies.make_latest(edit self, place: Size) {
 
 // Returns the place of the resolved fault whose last occurrence was earliest.
 fn Tallies.earliest_resolved(self, faults: Faults) -> Int? {
+  claim if result is some(found) {
+    0 <= found < @size and not faults.is_unresolved(@codes[found])
+  }
+
+  claim every place in 0..Int(@size) {
+    faults.is_unresolved(@codes[place]) or (result is some(found) and @ages[place] <= @ages[found])
+  }
+
   var earliest: Int? = none
   for place, code in @codes[..@size] {
     if faults.is_unresolved(code) { continue }
