@@ -12,7 +12,7 @@ part truth
 part proofs/expansion
 part proofs/firsts
 part proofs/history
-part proofs/logging
+part proofs/logging, proofs/tallies
 
 import arrays
 import crc
@@ -68,9 +68,12 @@ pub spec fn Ring.unresolved_count(self) -> Int { @faults.count_below(256) }
 // How many of the latest events the ring has, leaving out those that are carried.
 pub spec fn Ring.recent_count(self) -> Int { event_total(@tape.items()) }
 
+pub spec fn Ring.has_seen(self, code: u8) -> Bool { @tallies.has_seen(code) }
+pub spec fn Ring.is_past_known(self) -> Bool { @tallies.is_past_known }
+
 pub fn Ring.new() -> Ring {
   claim never panics
-  claim result.has_logged([])
+  claim result.has_logged([]) and result.is_past_known()
 
   Ring {
     tape: Tape.new(),
@@ -125,6 +128,27 @@ pub fn Ring.log(edit self, event: Event, time: Seconds) {
       == (event == :fault(code) or ((old self).is_unresolved(code) and event != :cleared(code)))
   }
 
+  // A fault is counted if there's room for it. Notes and clearings change no tally.
+  claim @is_past_known() == (old self).is_past_known()
+  claim tallies_go_on(
+    old @tallies,
+    @tallies,
+    Logged { event, time },
+    event is :fault(code) and not (old self).is_unresolved(code),
+    @faults,
+  )
+
+  // An unresolved fault keeps its tally, and a fault that was seen is never forgotten.
+  claim every code: u8 {
+    if (old self).tally(code) is some(was) and (old self).is_unresolved(code) {
+      @tally(code) is some(now) and now.count >= was.count and now.counted_from == was.counted_from
+    }
+  }
+
+  claim every code: u8 {
+    @has_seen(code) == (event == :fault(code) or (old self).has_seen(code))
+  }
+
   symbol = track_faults(edit @faults, edit @carried, event)
   if event is :fault(code) { @tallies.add(code, time, symbol.kind is :onset, @faults) }
   folding.append(edit @tape, edit @detector, symbol, time)
@@ -138,6 +162,24 @@ pub fn Ring.log(edit self, event: Event, time: Seconds) {
     carrying.full_slots_are_outnumbered(@faults, @carried, @tape.items())
     logging_stays_true(old self, step, self)
   }
+}
+
+// What one event does to the tallies, in the terms of core/tallies.stet.
+spec fn tallies_go_on(
+  before: Tallies,
+  after: Tallies,
+  newest: Logged,
+  is_onset: Bool,
+  faults: Faults,
+) -> Bool {
+  :fault(code) = newest.event else return identical(after, before)
+  after.is_past_known == before.is_past_known
+    and after.has_counted(before, code, newest.time, is_onset, faults)
+    and after.keeps_others(before, code, faults)
+    and after.puts_first(before, code)
+    and every other: u8 {
+      after.has_seen(other) == (other == code or before.has_seen(other))
+    }
 }
 
 // At a million events a second, this is 290,000 years away.
@@ -160,4 +202,14 @@ inline fn track_faults(edit faults: Faults, edit carried: Carried, event: Event)
 pub fn Ring.is_unresolved(self, code: u8) -> Bool { @faults.is_unresolved(code) }
 
 // Returns none if this fault was never logged, or has no place among the 16 tallies.
-pub fn Ring.tally(self, code: u8) -> Tally? { @tallies.get(code) }
+pub fn Ring.tally(self, code: u8) -> Tally? {
+  claim never panics
+  claim never allocates
+  claim terminates
+  claim if result is some(found) { found.code == code }
+  claim every log: List<Logged> {
+    if @has_logged(log) and result is some(found) { is_true_tally(found, log) }
+  }
+
+  @tallies.get(code)
+}

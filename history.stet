@@ -100,6 +100,14 @@ pub fn Ring.history(self) -> History {
     if @has_logged(log) { result.lists_faults_of(log) }
   }
 
+  // The tallies are true, and each fault that was seen is listed once.
+  claim @has_tallies_of(result)
+  claim every log: List<Logged> {
+    if @has_logged(log) { result.tallies_faults_of(log) }
+  } by {
+    tallies_are_true(self, result, log)
+  }
+
   var entries = List<Entry>()
   for slot, code in @carried.codes() {
     invariant entries == @carried_as_entries()[..slot]
@@ -120,6 +128,20 @@ pub fn Ring.history(self) -> History {
     untallied: @tallies.untallied(),
     is_past_known: @tallies.is_past_known,
   }
+}
+
+// Whether a history has this ring's tallies, latest first, and each other fault that it has seen.
+pub spec fn Ring.has_tallies_of(self, history: History) -> Bool {
+  opaque
+
+  found = history.tallies
+  history.is_past_known == @is_past_known()
+    and (every tally in found { @tally(tally.code) == tally })
+    and (every at in 1..found.size { @tallies.is_later(found[at - 1].code, found[at].code) })
+    and every code: u8 {
+      found.count(tally => tally.code == code) == Int(@tally(code) is not none)
+        and history.mentions(code) == Int(@has_seen(code))
+    }
 }
 
 spec fn Ring.carried_as_entries(self) -> [Entry] {

@@ -113,6 +113,8 @@ pub proof fn contents_say_all(ring: Ring, other: Ring) {
   claim every code: u8 {
     ring.first_time(code) == other.first_time(code)
       and ring.is_unresolved(code) == other.is_unresolved(code)
+      and ring.tally(code) == other.tally(code)
+      and ring.has_seen(code) == other.has_seen(code)
   }
 
   claim every log: List<Logged> { ring.has_logged(log) == other.has_logged(log) }

@@ -11,6 +11,7 @@ pub fn history_after(steps: [Step]) -> History {
   claim never panics
   claim succeeds and result.is_end_of(log) and result.recent_count() >= min(log.size, 252)
   claim succeeds and result.lists_faults_of(log) and result.carries_from(log)
+  claim succeeds and result.tallies_faults_of(log) and result.is_past_known
   claim if every n in 0..=log.size { count_unresolved(log[..n]) <= 16 } {
     succeeds and every fault in result.unresolved { fault.first_time is not none }
   }
@@ -19,6 +20,7 @@ pub fn history_after(steps: [Step]) -> History {
   for _done, step in steps {
     invariant ring.has_logged(log[.._done])
       and ring.logged == _done
+      and ring.is_past_known()
       and ring.recent_count() >= min(_done, 252)
     invariant if every n in 0..=log.size { count_unresolved(log[..n]) <= 16 } {
       every code: u8 {
@@ -79,16 +81,20 @@ pub fn expanded(entry: Entry) -> List<Event> {
   events
 }
 
-// A saved ring is accepted, and has the same entries and the same first time for each fault.
+// A saved ring is accepted, and has the same entries, and the same first time and tally for each
+// fault.
 pub fn reloaded(ring: Ring) -> Ring {
   claim never panics
   claim if ring.logged <= 1 << 56 {
     succeeds
       and result.logged == ring.logged
+      and result.is_past_known() == ring.is_past_known()
       and result.history().entries == ring.history().entries
       and (every code: u8 {
         result.first_time(code) == ring.first_time(code)
           and result.is_unresolved(code) == ring.is_unresolved(code)
+          and result.tally(code) == ring.tally(code)
+          and result.has_seen(code) == ring.has_seen(code)
           and listed(result.history().unresolved, code) == listed(ring.history().unresolved, code)
       })
       and every log: List<Logged> { result.has_logged(log) == ring.has_logged(log) }

@@ -75,6 +75,60 @@ spec fn began_before(log: [Logged], code: u8, limit: Int) -> Bool {
   began_at(log, code) is some(at) and at < limit
 }
 
+// The time of each of this fault's occurrences, in the order that they were logged.
+pub spec fn times_of(log: [Logged], code: u8) -> [Seconds] {
+  log.filter(logged => logged.event == :fault(code)).map(logged => logged.time)
+}
+
+// How many times this fault was logged while it wasn't unresolved.
+pub spec fn spell_count(log: [Logged], code: u8) -> Int {
+  claim result >= Int(began_at(log, code) is not none)
+
+  newest = log.last() else return 0
+  earlier = log[..log.size - 1]
+  spell_count(earlier, code) + Int(newest.event == :fault(code) and began_at(earlier, code) is none)
+}
+
+// Where the log has this fault's last occurrence, or -1 if it has none.
+pub spec fn last_at(log: [Logged], code: u8) -> Int {
+  claim result < log.size
+
+  newest = log.last() else return -1
+  if newest.event == :fault(code) { log.size - 1 } else { last_at(log[..log.size - 1], code) }
+}
+
+// Whether a tally is exact, or else is partial and doesn't overstate.
+pub spec fn is_true_tally(tally: Tally, log: [Logged]) -> Bool {
+  (times, spells) = (times_of(log, tally.code), spell_count(log, tally.code))
+  tally.last_time == times.last()
+    and if tally.is_partial {
+      tally.count <= times.size
+        and tally.spells <= spells
+        and times.has(tally.counted_from)
+        and tally.first_time() is none
+    } else {
+      tally.count == times.size and tally.spells == spells and tally.first_time() == times.first()
+    }
+}
+
+// How many times the section on the faults that were seen has this one.
+pub spec fn History.mentions(self, code: u8) -> Int {
+  @tallies.count(tally => tally.code == code) + @untallied.count_of(code)
+}
+
+// Whether the tallies are true and latest first, and just the log's faults are listed, once each.
+// Some may be left out if the past is unknown.
+pub spec fn History.tallies_faults_of(self, log: [Logged]) -> Bool {
+  (every tally in @tallies { is_true_tally(tally, log) })
+    and (every at in 1..@tallies.size {
+      last_at(log, @tallies[at - 1].code) > last_at(log, @tallies[at].code)
+    })
+    and every code: u8 {
+      expected = Int(times_of(log, code).size > 0)
+      @mentions(code) == expected or (@mentions(code) == 0 and not @is_past_known)
+    }
+}
+
 // Whether this could be the ring's full log. `new`, `log` and `history` say all that a caller
 // needs.
 pub spec fn Ring.has_logged(self, log: [Logged]) -> Bool {
@@ -87,6 +141,7 @@ pub spec fn Ring.has_logged(self, log: [Logged]) -> Bool {
     and every code: u8 {
       knows_fault(log, code, @is_unresolved(code), @first_time(code))
     }
+    and tallies_follow(@tallies, log)
 }
 
 pub proof fn faults_follow_log(ring: Ring, log: [Logged]) {

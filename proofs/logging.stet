@@ -67,6 +67,14 @@ proof fn logging_stays_true(before: Ring, step: Appended, after: Ring) {
   spec lost = step.items.size - after.tape.items().size
 
   require step.comes_from(before), after.logged == before.logged + 1
+  require tallies_go_on(
+    before.tallies,
+    after.tallies,
+    newest,
+    step.symbol.kind is :onset,
+    after.faults,
+  )
+  require step.symbol.kind is not :recurrence or before.is_unresolved(step.symbol.code)
   require carrying.is_end_of(after.tape.items(), step.items)
   require after.carried.codes() == carrying.codes_after(step.carried.codes(), step.items, lost)
   require every code: u8 {
@@ -87,5 +95,13 @@ proof fn logging_stays_true(before: Ring, step: Appended, after: Ring) {
     logging_tells(before.tape.items(), step.symbol, step.time, step.items, after.tape.items(), log)
     release_keeps_order(before.carried.codes(), step.carried.codes(), log, newest, from)
     carrying_keeps_order(step.carried.codes(), step.items, lost, full, from)
+    tallying_stays_true(
+      before.tallies,
+      after.tallies,
+      log,
+      newest,
+      step.symbol.kind is :onset,
+      after.faults,
+    )
   }
 }

@@ -16,11 +16,21 @@ fn history_of_one(event: Event, time: Seconds) -> History {
   spec log = [Logged { event, time }]
   claim never panics
   claim result.is_end_of(log) and result.recent_count() >= 1
-  claim result.lists_faults_of(log) and result.carries_from(log)
+  claim result.lists_faults_of(log) and result.carries_from(log) and result.tallies_faults_of(log)
 
   var ring = Ring.new()
   ring.log(event, time)
   ring.history()
+}
+
+fn is_locked_out(ring: Ring, code: u8) -> Bool {
+  claim never panics
+  claim never allocates
+  claim every log: List<Logged> {
+    if result and ring.has_logged(log) { faultring.spell_count(log, code) >= 3 }
+  }
+
+  ring.tally(code) is some(tally) and tally.spells >= 3
 }
 
 fn restarted(ring: Ring) -> Ring {
@@ -47,6 +57,7 @@ fn main() {
   var ring = Ring.new()
   Console.print(report_of(log_and_save(edit ring, :fault(1), 0)))
   Console.print("{restarted(ring).is_unresolved(1)}")
+  Console.print("{is_locked_out(ring, 1)}")
 
   history = history_of_one(:note(1), 0)
   Console.print(history.report(event => "{event}", faultring.day_and_time))

@@ -1,0 +1,73 @@
+// Why the tallies are true to the full log.
+
+part of faultring
+
+spec fn tallies_follow(kept: Tallies, log: [Logged]) -> Bool {
+  opaque
+
+  (every code: u8 { follows_fault(kept, log, code) }) and every later: u8 {
+    every earlier: u8 {
+      if kept.is_later(later, earlier) { last_at(log, later) > last_at(log, earlier) }
+    }
+  }
+}
+
+spec fn follows_fault(kept: Tallies, log: [Logged], code: u8) -> Bool {
+  has_occurred = times_of(log, code).size > 0
+  (if kept.has_seen(code) { has_occurred } else { not has_occurred or not kept.is_past_known })
+    and if kept.get(code) is some(tally) { is_true_tally(tally, log) }
+}
+
+proof fn one_more_event(log: [Logged], newest: Logged, code: u8) {
+  spec is_its = newest.event == :fault(code)
+  spec full = log + [newest]
+  claim times_of(full, code) == times_of(log, code) + if is_its { [newest.time] } else { [] }
+  claim spell_count(full, code)
+    == spell_count(log, code) + Int(is_its and began_at(log, code) is none)
+  claim last_at(full, code) == if is_its { log.size } else { last_at(log, code) }
+
+  prove full[..full.size - 1] == log
+}
+
+proof fn spells_need_occurrences(log: [Logged], code: u8) {
+  claim spell_count(log, code) <= times_of(log, code).size
+
+  if log.last() is some(newest) {
+    prove log == log[..log.size - 1] + [newest]
+    spells_need_occurrences(log[..log.size - 1], code)
+    one_more_event(log[..log.size - 1], newest, code)
+  }
+}
+
+proof fn tallying_stays_true(
+  before: Tallies,
+  after: Tallies,
+  log: [Logged],
+  newest: Logged,
+  is_onset: Bool,
+  faults: Faults,
+) {
+  require tallies_follow(before, log), tallies_go_on(before, after, newest, is_onset, faults)
+  require if newest.event is :fault(code) { is_onset == (began_at(log, code) is none) }
+  claim tallies_follow(after, log + [newest])
+
+  prove every code: u8 { follows_fault(after, log + [newest], code) } by {
+    prove follows_fault(before, log, code)
+    one_more_event(log, newest, code)
+    spells_need_occurrences(log, code)
+  }
+
+  prove every code: u8 {
+    last_at(log + [newest], code)
+      == if newest.event == :fault(code) { log.size } else { last_at(log, code) }
+  } by {
+    one_more_event(log, newest, code)
+  }
+}
+
+proof fn tallies_are_true(ring: Ring, history: History, log: [Logged]) {
+  require tallies_follow(ring.tallies, log), ring.has_tallies_of(history)
+  claim history.tallies_faults_of(log)
+
+  prove every code: u8 { follows_fault(ring.tallies, log, code) }
+}
