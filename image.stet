@@ -206,6 +206,15 @@ pub fn Ring.load(image: [u8]) -> Ring fails BadImage {
     }
   }
 
+  // An old image opens too, and what was true of its records stays true.
+  claim every saved: Records<old_word_count> {
+    if is_intact_and_old(image) and saved.are_saved_in(image) and saved.logged <= 1 << 56 {
+      succeeds and result.comes_from(saved) and every log: List<Logged> {
+        if saved.have_logged(log) { result.has_logged(log) }
+      }
+    }
+  }
+
   if image.size != image_size { fail :wrong_size(image.size) }
   is_old = image.starts_with(old_magic)
   if not is_old and not image.starts_with(magic) { fail :not_a_ring }

@@ -14,12 +14,48 @@ pub spec fn is_intact_and_old(image: [u8]) -> Bool {
     and image.load_le32(checksum_at) == checksum_of(image)
 }
 
+// Whether the fault is unresolved, or occurs among the records.
+spec fn Records.show(self, code: u8) -> Bool {
+  @faults.is_unresolved(code)
+    or has_symbol(@tape.items(), Symbol { kind: :onset, code })
+    or has_symbol(@tape.items(), Symbol { kind: :recurrence, code })
+}
+
+// Whether this has the latest of an old image's records, its first records and its faults.
+spec fn Ring.comes_from(self, saved: Records<old_word_count>) -> Bool {
+  items = saved.tape.items()
+  @logged == saved.logged
+    and not @is_past_known()
+    and carrying.is_end_of(@tape.items(), items)
+    and (@tape.items() == items or @tape.size >= capacity - 2)
+    and @recent_count() >= min(event_total(items), 252)
+    and every code: u8 {
+      @is_unresolved(code) == saved.faults.is_unresolved(code)
+        and carrying.survives(
+          standing(saved.carried, items, code),
+          standing(@carried, @tape.items(), code),
+          @carried,
+        )
+        and @has_seen(code) == saved.show(code)
+        and @tally(code) is none
+    }
+}
+
 fn upgraded(saved: Records<old_word_count>) -> Ring {
+  claim never panics
+  claim result.comes_from(saved)
+  claim every log: List<Logged> {
+    if saved.have_logged(log) { result.has_logged(log) }
+  } by {
+    upgrading_stays_true(saved, result, log)
+  }
+
   // This is done on the long tape, since whether a record is carried depends on all that follow it.
   var long_tape = saved.tape, carried = saved.carried
   carrying.overwrite_oldest(edit long_tape, edit carried)
 
   tape = long_tape.shortened()
+  proof size_follows_items(tape)
   Ring {
     detector: detector_after(tape),
     tape,
@@ -33,8 +69,15 @@ fn upgraded(saved: Records<old_word_count>) -> Ring {
 // Nothing is tallied, but each fault that the image shows has been seen, even if its records are
 // about to be overwritten. A clearing doesn't show one, as it doesn't in a new ring.
 fn tallies_after(saved: Records<old_word_count>) -> Tallies {
+  claim result.is_valid() and result.size == 0 and not result.is_past_known
+  claim every code: u8 { result.has_seen(code) == saved.show(code) }
+
   var found = Tallies.new(is_past_known: false)
   for number in 0..256 {
+    invariant every other: u8 {
+      found.has_seen(other) == (other < number and saved.show(other))
+    }
+
     code = u8(number)
     if saved.faults.is_unresolved(code)
         or saved.tape.has_event(Symbol { kind: :onset, code })

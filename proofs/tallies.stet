@@ -71,3 +71,38 @@ proof fn tallies_are_true(ring: Ring, history: History, log: [Logged]) {
 
   prove every code: u8 { follows_fault(ring.tallies, log, code) }
 }
+
+proof fn symbol_has_occurred(items: [Item], log: [Logged], from: Int, symbol: Symbol) {
+  require tell(items, log, from), has_symbol(items, symbol), symbol.kind is :onset | :recurrence
+  claim times_of(log, symbol.code).size > 0
+
+  if items[0].meaning == :event(symbol) {
+    prove log[from].event == :fault(symbol.code)
+  } else {
+    symbol_has_occurred(items[1..], log, from + items[0].event_count(), symbol)
+  }
+}
+
+proof fn upgrading_stays_true(saved: Records<old_word_count>, ring: Ring, log: [Logged]) {
+  spec items = saved.tape.items()
+  spec lost = items.size - ring.tape.items().size
+  spec from = log.size - event_total(items)
+
+  require saved.have_logged(log), ring.comes_from(saved)
+  require ring.carried.codes() == carrying.codes_after(saved.carried.codes(), items, lost)
+
+  claim ring.has_logged(log)
+
+  carrying_keeps_order(saved.carried.codes(), items, lost, log, from)
+  prove every code: u8 {
+    if saved.show(code) { times_of(log, code).size > 0 }
+  } by {
+    if has_symbol(items, Symbol { kind: :onset, code }) {
+      symbol_has_occurred(items, log, from, Symbol { kind: :onset, code })
+    } else if has_symbol(items, Symbol { kind: :recurrence, code }) {
+      symbol_has_occurred(items, log, from, Symbol { kind: :recurrence, code })
+    }
+  }
+
+  prove tallies_follow(ring.tallies, log)
+}
