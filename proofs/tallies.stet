@@ -25,18 +25,12 @@ proof fn one_more_event(log: [Logged], newest: Logged, code: u8) {
   claim spell_count(full, code)
     == spell_count(log, code) + Int(is_its and began_at(log, code) is none)
   claim last_at(full, code) == if is_its { log.size } else { last_at(log, code) }
-
-  prove full[..full.size - 1] == log
 }
 
 proof fn spells_need_occurrences(log: [Logged], code: u8) {
   claim spell_count(log, code) <= times_of(log, code).size
 
-  if log.last() is some(newest) {
-    prove log == log[..log.size - 1] + [newest]
-    spells_need_occurrences(log[..log.size - 1], code)
-    one_more_event(log[..log.size - 1], newest, code)
-  }
+  if log.last() is some(newest) { spells_need_occurrences(log[..log.size - 1], code) }
 }
 
 proof fn tallying_stays_true(
@@ -56,29 +50,18 @@ proof fn tallying_stays_true(
     one_more_event(log, newest, code)
     spells_need_occurrences(log, code)
   }
-
-  prove every code: u8 {
-    last_at(log + [newest], code)
-      == if newest.event == :fault(code) { log.size } else { last_at(log, code) }
-  } by {
-    one_more_event(log, newest, code)
-  }
 }
 
 proof fn tallies_are_true(ring: Ring, history: History, log: [Logged]) {
   require tallies_follow(ring.tallies, log), ring.has_tallies_of(history)
   claim history.tallies_faults_of(log)
-
-  prove every code: u8 { follows_fault(ring.tallies, log, code) }
 }
 
 proof fn symbol_has_occurred(items: [Item], log: [Logged], from: Int, symbol: Symbol) {
   require tell(items, log, from), has_symbol(items, symbol), symbol.kind is :onset | :recurrence
   claim times_of(log, symbol.code).size > 0
 
-  if items[0].meaning == :event(symbol) {
-    prove log[from].event == :fault(symbol.code)
-  } else {
+  if items[0].meaning != :event(symbol) {
     symbol_has_occurred(items[1..], log, from + items[0].event_count(), symbol)
   }
 }
