@@ -1,5 +1,5 @@
 # faultring
-A two-kilobyte event log for an appliance. It folds repeating sequences into counts, and carries the first record of each unresolved fault forward, so the original cause survives months of noise.
+A two-kilobyte event log for an appliance. It folds repeating sequences into counts, and carries the first record of each unresolved fault forward, so the original cause survives months of noise. It also keeps a tally of each fault, which outlasts overwriting and clearing.
 
 Add it with `stet add path/to/faultring appliance/faultring`, and then:
 
@@ -24,6 +24,8 @@ fn main() {
 ```text
 Unresolved faults: 1
   fault 24, since day 0 00:00:10
+Faults seen: 1
+  fault 24, 1 time in 1 spell, first day 0 00:00:10, last day 0 00:00:10
 History, oldest first:
   day 0 00:00:10  fault 24
   day 0 00:01:00  100,000 x [note 1, note 2] until day 69 10:40:05
@@ -36,41 +38,51 @@ demo/main.stet follows a dishwasher through most of a year, with named events an
 | `Ring.new()` | Makes an empty ring. |
 | `ring.log(event, time)` | Logs `:note(code)`, `:fault(code)` or `:cleared(code)`. It can't fail. |
 | `ring.is_unresolved(code)` | Says whether a fault has been logged since it was last cleared. |
+| `ring.tally(code)` | Gives a fault's `count`, `spells`, `counted_from`, `last_time` and `is_partial`, or none if it has no tally. It doesn't use the heap. |
+| `tally.first_time()` | Gives when the fault first ever occurred, or none if the tally is partial. |
 | `ring.logged` | Counts every event that was ever logged. |
 | `ring.save()`, `Ring.load(image)` | Turn a ring into 2,048 bytes and back. `load` fails with `BadImage` for blank or damaged memory. |
-| `ring.history()` | Gives the surviving `entries` in true order, the `unresolved` faults, and how many events were `overwritten`. |
+| `ring.history()` | Gives the surviving `entries` in true order, the `unresolved` faults, and how many events were `overwritten`. It also has the `tallies`, the `untallied` faults that were seen, and `is_past_known`. |
 | `entry.expand(visit)` | Calls `visit` with each event that an entry stands for. |
 | `history.report(name_of, time_text)` | Gives the same text as `"{history}"`, with your own words for events and times. |
 
 ## How it behaves
-- **Room.** An event takes 2 bytes if it's under 32 seconds after the last, 4 within six days, and at most 6. So the ring holds from 307 to 922 events that don't repeat.
+- **Room.** An event takes 2 bytes if it's under 32 seconds after the last, 4 within six days, and at most 6. So the ring holds from 252 to 758 events that don't repeat.
 - **Folding.** A sequence of 1 to 8 events is folded once its whole repeats number at least two and cover at least 12 events. A fold keeps its first and last times, and shorter runs keep every time. A longer cycle, such as ten retries and then a reset, fills the ring, and only the carried records outlast it.
 - **Carrying.** When the oldest record is the first sign of an unresolved fault, it moves to one of 16 slots, until the fault is cleared. New events don't need those slots. If all are taken, the record is overwritten, and the history says that it was lost.
+- **Tallies.** There are 16 places. A spell runs from a fault's first record to its clearing. A fault without a tally takes a free place, or else that of the resolved fault whose last occurrence was earliest. If all 16 are unresolved, it tries again at its next occurrence. Either way it's remembered as seen.
+- **Partial tallies.** A tally is partial if its fault was seen before it started, or a count would have passed 4,294,967,295. The report then says "at least" and "counted from". So a lockout such as `ring.tally(code) is some(tally) and tally.spells >= 3` never comes early, but with more than 16 different faults, or after an old image, it can come late or not at all.
+- **Old images.** `load` opens an image from before there were tallies, and its oldest records make way if they no longer fit. The faults that it shows count as seen, and from then on every tally is partial, and the heading says "at least". `save` writes the new format, which the older version refuses, so update the technician's reader too.
 - **Power cuts.** The package does no I/O, so you choose when to save. A half-written image is refused, so write to two places in turn. At startup, load both, keep the one with the larger `logged`, and make your next save to the *other* place, so that it can't tear your only good image. tests/power_cuts.tests has an appliance that does this. To start a new history, save the new ring to both places.
 
-The format is described in image.stet and core/record.stet.
+The format is described in image.stet, old_image.stet and core/record.stet.
 
 bench/main.stet logs a year of events, one a second. On an x86-64 server an event took 7 ns for notes that never repeat, 13 to 28 ns in a fold, and about 50 ns with 255 faults coming and going.
 
 ## What's proved
 These hold for any events at any times, starting from a new ring, with any saves and loads in between. `history_after` in proved.stet compares the history with the full log, in the terms of truth.stet.
 - **Folds are exact.** After the carried records, the entries expand to exactly the latest events, in the order that they were logged. Each single event has its real time, and each fold its real first and last times. All other events are counted as overwritten.
-- **A new event is always logged.** The history has at least the last 307, however many records are carried.
+- **A new event is always logged.** The history has at least the last 252, however many records are carried.
 - **First records survive.** The history lists each unresolved fault once, and no other. It gives the time of the fault's first occurrence since it was last cleared, or says that it was lost, and never gives a later one's. A record can only be lost while all 16 slots hold other unresolved faults, and one that's being carried stays until its own fault is cleared.
 - **Carried records are in true order,** before all the other entries.
+- **Tallies are true.** One that isn't partial has exactly the log's count, spells, and first and last times. A partial one has the real last time, never overstates either count, and gives no `first_time()`.
+- **Each fault that was logged is listed once,** with a tally or without, and no other is. The tallies come latest last occurrence first.
 
 These hold for any ring, even one that was loaded from a forged image:
-- `new`, `log`, `save`, `load`, `history` and `"{history}"` never panic, so any image is either refused or safe to use. The exception is that `log` panics at the 2^63rd event, which at a million a second is 290,000 years away.
-- `log`, `load` and `history` never loop forever, and `log`, `save` and `load` never use the heap.
-- `load` accepts what `save` wrote, up to 2^56 logged events, and gives back the same entries, unresolved faults, first times and count. It refuses any image whose checksum is wrong.
+- `new`, `log`, `tally`, `save`, `load`, `history` and `"{history}"` never panic, so any image is either refused or safe to use. The exception is that `log` panics at the 2^63rd event, which at a million a second is 290,000 years away.
+- `log`, `tally`, `load` and `history` never loop forever, and `log`, `tally`, `save` and `load` never use the heap.
+- `load` accepts what `save` wrote, up to 2^56 logged events, and gives back the same entries, unresolved faults, first times, tallies, faults seen and count. It refuses any image whose checksum is wrong.
+- A fault keeps its tally while it's unresolved. Places are given and tallies become partial only as described above, and notes and clearings change no tally.
+- `load` accepts an old image whose records are consistent, up to 2^56 logged events. It keeps the count, the unresolved faults and the latest records, which are at least 252 events if the image had that many. A first record is only lost if all 16 slots are taken. Just the faults that the image shows are seen, and none has a tally. If the image was true to its log, the ring stays true to it as above, except that faults from before may be unlisted.
 
 ## What's only tested
 - **That repeats get folded,** so that months of them take little room. The detector is proved to report each repeat that its counters have seen, but a ring that folded less would meet the claims above. Long generated runs are compared with a plain version made of lists, and so are full rings whose fold passes 32,768 repeats and is then overwritten.
 - **That a loaded ring goes on folding** just as it would have without the restart.
 - **That damage changes the checksum.** The tests flip each bit of an image, and tear a save at each byte. A CRC-32 misses about one random change in four billion, and doesn't stop a forgery, whose history may be made up.
-- **That the report prints the whole history in order.** The proofs stop at what `history` returns.
+- **That the report prints the whole history in order,** and words each tally rightly. The proofs stop at what `history` returns.
+- **That the old format is the one that the older version wrote.** Two of its real images are in tests/old_images, and the plain version writes generated ones.
 - **That a program which imports the package can be released.** Its release proves the claims again, so test/importers.sh tries that from another project.
-- The two-place way of saving, the order of the `unresolved` list, where each field is in the image, and the size in memory.
+- The two-place way of saving, the order of the `unresolved` and `untallied` lists, where each field is in the image, and the size in memory.
 
 One bound is only checked at run time: `entry.event_count()` panics on a `Fold` of more than 2^56 events, which you'd have to build yourself.
 
