@@ -14,7 +14,6 @@ part proofs/firsts
 part proofs/history
 part proofs/logging, proofs/tallies
 
-import arrays
 import crc
 import ./core/carried { Carried, allowance }
 import ./core/carrying { faults_agree, standing, surviving_total }

@@ -312,14 +312,24 @@ fn tallies_in(image: [u8]) -> Tallies? {
   }
 
   if image[past_known_at] > 1 { return none }
+  var counts = [Counts {}; place_count]
+  for place in 0..place_count { counts[place] = counts_in(image, place) }
   Tallies.restore(
-    codes: arrays.filled_by(place => image[tally_codes_at + place]),
-    counts: arrays.filled_by(place => counts_in(image, place)),
-    ages: arrays.filled_by(place => image[tally_ages_at + place]),
-    missed: arrays.filled_by(index => image[missed_at + index]),
+    codes: bytes_at<place_count>(image, tally_codes_at),
+    counts: counts,
+    ages: bytes_at<place_count>(image, tally_ages_at),
+    missed: bytes_at<32>(image, missed_at),
     size: image[tally_count_at],
     is_past_known: image[past_known_at] == 1,
   )
+}
+
+fn bytes_at<n>(image: [u8], at: Size) -> [u8; n] {
+  require at + n <= image.size
+
+  var bytes = [u8(0); n]
+  bytes.copy_from(image[at..at + n])
+  bytes
 }
 
 fn counts_in(image: [u8], place: Size) -> Counts {
