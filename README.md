@@ -57,7 +57,7 @@ demo/main.stet follows a dishwasher through most of a year, with named events an
 
 The format is described in image.stet, old_image.stet and core/record.stet.
 
-bench/main.stet logs a year of events, one a second. On an x86-64 server an event took 7 ns for notes that never repeat, 13 to 28 ns in a fold, and about 50 ns with 255 faults coming and going.
+bench/main.stet logs a year of events, one a second. On an x86-64 server an event took 7 ns for notes that never repeat, 13 to 28 ns in a fold, and about 60 ns with 255 faults coming and going.
 
 ## What's proved
 These hold for any events at any times, starting from a new ring, with any saves and loads in between. `history_after` in proved.stet compares the history with the full log, in the terms of truth.stet.
