@@ -1,7 +1,7 @@
 # Notes
 
 ## Open questions
-- **Does a clearing in an old image show that its fault was seen?** The ticket counts the faults that "occur in its history". We don't count a `cleared 9` whose fault isn't there, since a new ring doesn't either, and an appliance may clear faults that it never had.
+- **Should a repair drop the tally of a fault that's still unresolved?** The ticket on repairs says that the tally is dropped, but rule 9 forbids that, and the ticket doesn't name the rule or have such a case. So the rule stands: only the note is logged, and the caller is told that no tally was dropped. To end a lockout, an appliance has to clear the fault before it records the repair.
 
 ## Rules that must always hold
 1. Expanding a folded sequence gives exactly the events that were logged, in order, and its first and last times are the real ones.
@@ -14,6 +14,8 @@
 8. A tally that isn't partial agrees exactly with everything ever logged. A partial one never overstates, and its start is never passed off as the fault's first.
 9. A fault never loses its tally while it's unresolved, and a fault that was seen is always listed, once.
 10. An image that was saved before there were tallies still opens. It loses only the oldest records that no longer fit, and its first records are carried as in rule 2.
+11. A repair changes no other fault's tally, nor the order of those tallies.
+12. A dropped tally's counts never come back, after a save and a load or in the next tally to take its place.
 
 ## Other rules
 - The sizes are settled: an allowance of 16 faults, 16 tallies, 256 fault codes, 256 note codes and times in 32-bit seconds. A cycle of more than 8 events doesn't fold.
@@ -32,5 +34,8 @@
 - A tally that's started for a fault that was already seen is partial for good. It counts from that occurrence, as 1 time in 1 spell.
 - Each count stops at 4,294,967,295, and a tally that would pass that becomes partial. Its last time still moves on.
 - Tallies are listed latest last occurrence first, and then the faults without one, by code. The report always has their heading.
-- An old image opens with no tallies. The faults that are unresolved in it, or occur in its history as saved, count as seen. From then on every tally is partial, and the heading says "at least".
+- A repair logs its note like any other, and nothing else, without the heap. It doesn't clear its fault, or make it count as seen.
+- A repair drops its fault's tally if the fault is resolved, and says whether it dropped one. The place is then free, and the fault is still seen, so its next tally is partial.
+- A repair that dropped nothing isn't remembered, so clearing the fault afterward doesn't drop its tally.
+- An old image opens with no tallies. The faults that are unresolved in it, or occur in its history as saved, count as seen. A clearing alone doesn't show that its fault was seen. From then on every tally is partial, and the heading says "at least".
 - A ring is always saved in the new format, which the version before tallies refuses.
