@@ -1,25 +1,6 @@
 // Each test runs with and without a save and a load after every event.
-import faultring { Event, Ring, Seconds, Tally }
-
-data Appliance { ring: Ring, restarts: Bool }
-
-fn Appliance.new() -> Appliance { Appliance { ring: Ring.new(), restarts: each(false, true) } }
-
-fn Appliance.log(edit self, event: Event, time: Seconds) {
-  @ring.log(event, time)
-  if @restarts { @ring = Ring.load(@ring.save()) }
-}
-
-fn Appliance.report(self) -> Text { "{@ring.history()}" }
-
-// The section on the faults that were seen, with its heading.
-fn Appliance.seen(self) -> List<Text> {
-  lines = @report().lines().map(line => Text(line))
-  from = lines.find_where(line => line.starts_with("Faults seen: ")) else panic("no heading")
-  copy lines[from..lines.find("History, oldest first:") else panic("no history")]
-}
-
-fn Appliance.tallied(self) -> List<u8> { @ring.history().tallies.map(tally => tally.code) }
+import faultring { Tally }
+import ./appliance { Appliance }
 
 test "notes and clearings make no tally" {
   var appliance = Appliance.new()
