@@ -197,10 +197,19 @@ inline fn track_faults(edit faults: Faults, edit carried: Carried, event: Event)
   }
 }
 
+// Logs the note, and drops the fault's tally so that it's counted afresh. Returns whether a tally
+// was dropped. An unresolved fault keeps its tally, so log its clearing first.
+pub fn Ring.record_repair(edit self, fault: u8, note: u8, time: Seconds) -> Bool {
+  @log(:note(note), time)
+  if @is_unresolved(fault) { return false }
+  @tallies.remove(fault)
+}
+
 // Returns whether this fault has been logged since it was last cleared.
 pub fn Ring.is_unresolved(self, code: u8) -> Bool { @faults.is_unresolved(code) }
 
-// Returns none if this fault was never logged, or has no place among the 16 tallies.
+// Returns none if this fault was never logged, has no place among the 16 tallies, or hasn't come
+// back since a repair dropped its tally.
 pub fn Ring.tally(self, code: u8) -> Tally? {
   claim never panics
   claim never allocates

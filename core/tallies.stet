@@ -21,8 +21,8 @@ pub fn Tally.first_time(self) -> u32? {
 
 pub data Counts { count: u32 = 0, spells: u32 = 0, counted_from: u32 = 0, last_time: u32 = 0 }
 
-// A tally stays in its place, so that an event changes few bytes of a saved image. The codes and
-// ages have arrays of their own, since in a record they would be padded.
+// Logging leaves each tally in its place, so that an event changes few bytes of a saved image. The
+// codes and ages have arrays of their own, since in a record they would be padded.
 pub type Tallies {
   pub readonly codes: [u8; place_count] = [0; place_count],
   pub readonly counts: [Counts; place_count] = [Counts {}; place_count],
@@ -295,4 +295,23 @@ fn Tallies.earliest_resolved(self, faults: Faults) -> Int? {
   }
 
   earliest
+}
+
+// Frees this fault's place, and remembers that it was seen. Returns false if it has no tally.
+pub fn Tallies.remove(edit self, code: u8) -> Bool {
+  proved require @is_valid()
+
+  place = @place_of(code) else return false
+  @miss(code)
+  own_age = @ages[place]
+  for edit age in @ages[..@size] {
+    if age > own_age { age -= 1 }
+  }
+
+  // The last tally fills the gap, so that only one has to move.
+  @size -= 1
+  @codes[place] = @codes[@size]
+  @counts[place] = @counts[@size]
+  @ages[place] = @ages[@size]
+  true
 }

@@ -10,6 +10,12 @@ pub fn Appliance.log(edit self, event: Event, time: Seconds) {
   if @restarts { @ring = Ring.load(@ring.save()) }
 }
 
+pub fn Appliance.record_repair(edit self, fault: u8, note: u8, time: Seconds) -> Bool {
+  was_dropped = @ring.record_repair(fault, note, time)
+  if @restarts { @ring = Ring.load(@ring.save()) }
+  was_dropped
+}
+
 pub fn Appliance.report(self) -> Text { "{@ring.history()}" }
 
 // The section on the faults that were seen, with its heading.

@@ -1,0 +1,136 @@
+// Each test runs with and without a save and a load after every step.
+import faultring { Tally }
+import ./appliance { Appliance }
+
+fn repaired_after_three_spells() -> Appliance {
+  var appliance = Appliance.new()
+  for time in [u32(10), 30, 50] {
+    appliance.log(:fault(24), time)
+    appliance.log(:cleared(24), time + 10)
+  }
+
+  expect appliance.record_repair(fault: 24, note: 200, time: 70)
+  appliance
+}
+
+test "a repair drops the tally, and adds only its note to the history" {
+  appliance = repaired_after_three_spells()
+  expect appliance.ring.tally(24) is none and appliance.ring.logged == 7
+  expect appliance.report() == """
+    Unresolved faults: 0
+    Faults seen: 1
+      fault 24, no tally
+    History, oldest first:
+      day 0 00:00:10  fault 24
+      day 0 00:00:20  cleared 24
+      day 0 00:00:30  fault 24
+      day 0 00:00:40  cleared 24
+      day 0 00:00:50  fault 24
+      day 0 00:01:00  cleared 24
+      day 0 00:01:10  note 200
+    """
+}
+
+test "a fault that comes back after a repair is counted afresh, in a partial tally" {
+  var appliance = repaired_after_three_spells()
+  appliance.log(:fault(24), 80)
+  appliance.log(:fault(24), 90)
+  appliance.log(:cleared(24), 100)
+  appliance.log(:fault(24), 110)
+  expect appliance.report().starts_with("""
+    Unresolved faults: 1
+      fault 24, since day 0 00:01:50
+    Faults seen: 1
+      fault 24, at least 3 times in 2 spells, counted from day 0 00:01:20, last day 0 00:01:50
+    History, oldest first:
+    """)
+}
+
+test "a repair doesn't make a fault count as seen" {
+  var appliance = Appliance.new()
+  expect not appliance.record_repair(fault: 9, note: 200, time: 5)
+  expect appliance.report() == """
+    Unresolved faults: 0
+    Faults seen: 0
+    History, oldest first:
+      day 0 00:00:05  note 200
+    """
+
+  appliance.log(:fault(9), 6)
+  expect appliance.ring.tally(9)?.first_time() == 6
+}
+
+test "a second repair drops nothing, and a note's code isn't taken for a fault's" {
+  var appliance = Appliance.new()
+  appliance.log(:fault(7), 10)
+  appliance.log(:cleared(7), 20)
+  appliance.log(:fault(8), 30)
+  expect appliance.record_repair(fault: 7, note: 8, time: 40)
+  expect not appliance.record_repair(fault: 7, note: 8, time: 50)
+  expect appliance.report().ends_with("\n  day 0 00:00:40  note 8\n  day 0 00:00:50  note 8")
+  expect appliance.report().starts_with("""
+    Unresolved faults: 1
+      fault 8, since day 0 00:00:30
+    Faults seen: 2
+      fault 8, 1 time in 1 spell, first day 0 00:00:30, last day 0 00:00:30
+      fault 7, no tally
+    History, oldest first:
+    """)
+}
+
+test "a new fault takes the place that a repair freed, before that of a resolved one" {
+  var appliance = Appliance.new()
+  for code in u8(1)..=16 { appliance.log(:fault(code), code) }
+  appliance.log(:cleared(3), 17)
+  appliance.log(:cleared(9), 18)
+  expect appliance.record_repair(fault: 9, note: 200, time: 19)
+  appliance.log(:fault(17), 20)
+  expect appliance.tallied() == [17, 16, 15, 14, 13, 12, 11, 10, 8, 7, 6, 5, 4, 3, 2, 1]
+  expect not appliance.report().contains("at least")
+  expect appliance.seen()[0] == "Faults seen: 17"
+    and appliance.seen()[17..] == ["  fault 9, no tally"]
+  expect appliance.ring.tally(17)
+    == Tally { code: 17, count: 1, spells: 1, counted_from: 20, last_time: 20, is_partial: false }
+
+  appliance.log(:fault(18), 21)
+  expect appliance.seen()[0] == "Faults seen: 18" and appliance.tallied()[0] == 18
+  expect appliance.seen()[17..] == ["  fault 3, no tally", "  fault 9, no tally"]
+}
+
+test "a repair leaves its fault's fold in the history" {
+  var appliance = Appliance.new()
+  for i in u32(1)..=1000 {
+    appliance.log(:fault(3), 60 * i)
+    appliance.log(:cleared(3), 60 * i + 5)
+  }
+
+  expect appliance.record_repair(fault: 3, note: 200, time: 86_400)
+  expect appliance.report() == """
+    Unresolved faults: 0
+    Faults seen: 1
+      fault 3, no tally
+    History, oldest first:
+      day 0 00:01:00  1,000 x [fault 3, cleared 3] until day 0 16:40:05
+      day 1 00:00:00  note 200
+    """
+}
+
+test "an unresolved fault keeps its tally, until it's cleared and then repaired" {
+  var appliance = Appliance.new()
+  appliance.log(:fault(24), 10)
+  expect not appliance.record_repair(fault: 24, note: 200, time: 20)
+  expect appliance.report() == """
+    Unresolved faults: 1
+      fault 24, since day 0 00:00:10
+    Faults seen: 1
+      fault 24, 1 time in 1 spell, first day 0 00:00:10, last day 0 00:00:10
+    History, oldest first:
+      day 0 00:00:10  fault 24
+      day 0 00:00:20  note 200
+    """
+
+  appliance.log(:cleared(24), 30)
+  expect appliance.ring.tally(24)?.first_time() == 10
+  expect appliance.record_repair(fault: 24, note: 200, time: 40)
+  expect appliance.ring.tally(24) is none
+}
