@@ -124,6 +124,20 @@ test "a fault that comes again changes few bytes of the image" {
   expect List.filled_by(2048, at => Int(before[at] != after[at])).sum() <= 4 + 2 + 2 + 16 + 3
 }
 
+test "a repair changes few bytes of the image, whichever place it frees" {
+  var ring = Ring.new()
+  for code in u8(0)..16 { ring.log(:fault(code), 0x0101_0101 * u32(code)) }
+  (fault, time) = (u8(each(0..16)), u32(0x1000_0000))
+  ring.log(:cleared(fault), time)
+  before = ring.save()
+  expect ring.record_repair(fault, 200, time)
+  after = ring.save()
+
+  // Those are the checksum, the three totals, one word, a fault's bit, the ages, and the code and
+  // times of the one tally that moves.
+  expect List.filled_by(2048, at => Int(before[at] != after[at])).sum() <= 4 + 3 + 2 + 1 + 15 + 9
+}
+
 test "saving and loading changes nothing that happens afterward" (seed: u64) {
   set_time_limit(120s)
   var steady = Ring.new(), restarted = Ring.load(Ring.new().save())

@@ -86,6 +86,13 @@ fn Model.tally(edit self, code: u8, time: Seconds, is_first: Bool) {
   @tallies.insert(0, tally)
 }
 
+fn Model.record_repair(edit self, fault: u8, note: u8, time: Seconds) -> Bool {
+  @log(:note(note), time)
+  size_before = @tallies.size
+  if not @firsts.has(fault) { @tallies.retain(tally => tally.code != fault) }
+  @tallies.size < size_before
+}
+
 fn Model.make_room(edit self) {
   while @words - gap_words(@groups[0].events[0].gap) > @room { @overwrite_oldest() }
 }
@@ -188,6 +195,35 @@ test "the ring agrees with a plain version" (seed: u64) {
 
   expect ring.history() == model.history()
   expect ring.history().overwritten > 0
+}
+
+test "the ring agrees with the plain version through repairs and restarts" (seed: u64) {
+  set_time_limit(120s)
+  var rng = random.new(seed), ring = Ring.new(), model = Model {}
+  for step in workload.generate(seed, 2500) {
+    ring.log(step.event, step.time)
+    model.log(step.event, step.time)
+    if rng.below(50) != 0 { continue }
+
+    // A long visit can drop every tally, and its notes fold.
+    note = u8(rng.below(20))
+    for _ in 0..[1, 1, 2, 30][rng.below(4)] {
+      listed = model.tallies.map(tally => tally.code)
+      fault = if rng.below(4) != 0 and rng.choice(listed) is some(code) {
+        code
+      } else {
+        u8(rng.below(256))
+      }
+
+      expect ring.record_repair(fault, note, step.time)
+        == model.record_repair(fault, note, step.time)
+      if rng.below(2) == 0 { ring = Ring.load(ring.save()) }
+    }
+
+    expect ring.history() == model.history()
+  }
+
+  expect ring.history() == model.history()
 }
 
 // A ring and its model, which are given the same events.
