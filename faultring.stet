@@ -200,9 +200,50 @@ inline fn track_faults(edit faults: Faults, edit carried: Carried, event: Event)
 // Logs the note, and drops the fault's tally so that it's counted afresh. Returns whether a tally
 // was dropped. An unresolved fault keeps its tally, so log its clearing first.
 pub fn Ring.record_repair(edit self, fault: u8, note: u8, time: Seconds) -> Bool {
+  claim terminates
+  claim never allocates
+  claim never panics except [count_is_full]
+
+  // The note is logged as any other is, and nothing else is logged.
+  claim @logged == old @logged + 1
+  claim @recent_count() >= min((old self).recent_count() + 1, 252)
+  claim every log: List<Logged> {
+    if (old self).has_logged(log) { @has_logged(log + [Logged { event: :note(note), time }]) }
+  }
+
+  claim every code: u8 {
+    @first_time(code) == (old self).first_time(code)
+      or (@first_time(code) is none and @carried.is_full() and @unresolved_count() > allowance)
+  }
+
+  claim every code: u8 {
+    every first_time: Seconds {
+      if (old @carried).holds(code, first_time) { @carried.holds(code, first_time) }
+    }
+  }
+
+  // Just this fault's tally is dropped, which frees a place. The others keep their order.
+  claim result == ((old self).tally(fault) is not none and not (old self).is_unresolved(fault))
+  claim if result {
+    @tallies.lacks_only(old @tallies, fault) and @tallies.size == old @tallies.size - 1
+  } else {
+    identical(@tallies, old @tallies)
+  }
+
+  // An unresolved fault keeps its tally, and no fault is cleared, forgotten or made up.
+  claim @is_past_known() == (old self).is_past_known()
+  claim every code: u8 {
+    @is_unresolved(code) == (old self).is_unresolved(code)
+      and @has_seen(code) == (old self).has_seen(code)
+      and if code != fault or @is_unresolved(code) { @tally(code) == (old self).tally(code) }
+  }
+
   @log(:note(note), time)
   if @is_unresolved(fault) { return false }
-  @tallies.remove(fault)
+  spec noted = self
+  was_dropped = @tallies.remove(fault)
+  proof if was_dropped { dropping_stays_true(noted, self, fault) }
+  was_dropped
 }
 
 // Returns whether this fault has been logged since it was last cleared.

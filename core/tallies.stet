@@ -297,9 +297,29 @@ fn Tallies.earliest_resolved(self, faults: Faults) -> Int? {
   earliest
 }
 
+// Whether this fault has no tally, and all else is as it was: the other tallies, their order and
+// which faults were seen.
+pub spec fn Tallies.lacks_only(self, before: Tallies, code: u8) -> Bool {
+  @is_past_known == before.is_past_known
+    and (every other: u8 {
+      @has_seen(other) == before.has_seen(other)
+        and if other == code { @get(other) is none } else { @get(other) == before.get(other) }
+    })
+    and every later: u8 {
+      every earlier: u8 {
+        @is_later(later, earlier)
+          == (later != code and earlier != code and before.is_later(later, earlier))
+      }
+    }
+}
+
 // Frees this fault's place, and remembers that it was seen. Returns false if it has no tally.
 pub fn Tallies.remove(edit self, code: u8) -> Bool {
   proved require @is_valid()
+  claim never panics
+  claim result == ((old self).get(code) is not none)
+  claim @is_valid() and @size == old @size - Int(result)
+  claim if result { @lacks_only(old self, code) } else { identical(self, old self) }
 
   place = @place_of(code) else return false
   @miss(code)

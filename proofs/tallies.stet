@@ -52,6 +52,20 @@ proof fn tallying_stays_true(
   }
 }
 
+proof fn dropping_stays_true(before: Ring, after: Ring, fault: u8) {
+  require identical(after.records(), before.records()),
+    after.tallies.lacks_only(before.tallies, fault)
+  claim every log: List<Logged> {
+    if before.has_logged(log) { after.has_logged(log) }
+  } by {
+    prove every code: u8 { follows_fault(after.tallies, log, code) } by {
+      prove follows_fault(before.tallies, log, code)
+    }
+
+    prove tallies_follow(after.tallies, log)
+  }
+}
+
 proof fn tallies_are_true(ring: Ring, history: History, log: [Logged]) {
   require tallies_follow(ring.tallies, log), ring.has_tallies_of(history)
   claim history.tallies_faults_of(log)
