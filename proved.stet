@@ -1,13 +1,35 @@
 // Laws about several calls. This file is only here for its proofs.
 import ./core/record { Count, Period, Record, Symbol }
-import ./faultring { Entry, Event, History, Logged, Ring, Seconds, count_unresolved, listed }
+import ./faultring {
+  Entry, Event, History, Logged, Ring, Seconds, Tally, began_at, count_unresolved, is_true_tally,
+  listed,
+}
 
-// An event, after which the appliance may save its ring, lose power and load it again.
-pub data Step { event: Event, time: Seconds, restarts: Bool }
+pub type Action = log(Event) | repair(fault: u8, note: u8)
+
+// An action, after which the appliance may save its ring, lose power and load it again.
+pub data Step { action: Action, time: Seconds, restarts: Bool }
+
+pub spec fn Step.logged(self) -> Logged {
+  match @action {
+    :log(event) => Logged { event, time: @time }
+    :repair(_, note) => Logged { event: :note(note), time: @time }
+  }
+}
+
+fn Step.apply_to(self, edit ring: Ring) {
+  require ring.logged < Int.max_value()
+  claim never panics
+
+  match @action {
+    :log(event) => ring.log(event, @time)
+    :repair(fault, note) => _ = ring.record_repair(fault, note, @time)
+  }
+}
 
 // The rules of NOTES.md, for any life of an appliance. truth.stet defines the terms.
 pub fn history_after(steps: [Step]) -> History {
-  spec log = steps.map(step => Logged { event: step.event, time: step.time })
+  spec log = steps.map(step => step.logged())
   claim never panics
   claim succeeds and result.is_end_of(log) and result.recent_count() >= min(log.size, 252)
   claim succeeds and result.lists_faults_of(log) and result.carries_from(log)
@@ -28,8 +50,8 @@ pub fn history_after(steps: [Step]) -> History {
       }
     }
 
-    ring.log(step.event, step.time)
-    prove log[.._done + 1] == log[.._done] + [Logged { event: step.event, time: step.time }]
+    step.apply_to(edit ring)
+    prove log[.._done + 1] == log[.._done] + [step.logged()]
     proof faultring.faults_follow_log(ring, log[.._done + 1])
     if step.restarts { ring = reloaded(ring) }
   }
@@ -37,6 +59,43 @@ pub fn history_after(steps: [Step]) -> History {
   history = ring.history()
   prove every fault in history.unresolved { listed(history.unresolved, fault.code).has(fault) }
   history
+}
+
+// A dropped tally's counts never come back. Whatever follows the repair, any tally of that fault is
+// partial, and overstates nothing in the steps since. It's none if no tally was dropped.
+pub fn tally_since_repair(
+  edit ring: Ring,
+  fault: u8,
+  note: u8,
+  time: Seconds,
+  steps: [Step],
+) -> Tally? {
+  require ring.logged < (1 << 56) - steps.size
+
+  spec log = steps.map(step => step.logged())
+  claim succeeds and if result is some(tally) { tally.is_partial and is_true_tally(tally, log) }
+
+  if not ring.record_repair(fault, note, time) { return none }
+  for _done, step in steps {
+    invariant ring.logged == old ring.logged + 1 + _done
+      and counts_afresh(ring, fault, log[.._done])
+
+    step.apply_to(edit ring)
+    prove log[.._done + 1] == log[.._done] + [step.logged()]
+    proof faultring.one_more_event(log[.._done], step.logged(), fault)
+    prove counts_afresh(ring, fault, log[.._done + 1])
+    if step.restarts { ring = reloaded(ring) }
+  }
+
+  ring.tally(fault)
+}
+
+// Whether this fault was seen and resolved before the log began, and any tally of it counts nothing
+// from before then.
+spec fn counts_afresh(ring: Ring, code: u8, log: [Logged]) -> Bool {
+  ring.has_seen(code)
+    and ring.is_unresolved(code) == (began_at(log, code) is not none)
+    and if ring.tally(code) is some(tally) { tally.is_partial and is_true_tally(tally, log) }
 }
 
 // Whatever an image holds, it's refused, or else can be logged to, saved and printed.
@@ -47,7 +106,7 @@ pub fn report_after(image: [u8], steps: [Step]) -> Text {
   for _done, step in steps {
     invariant ring.logged <= (1 << 56) + _done
 
-    ring.log(step.event, step.time)
+    step.apply_to(edit ring)
     if step.restarts { ring = Ring.load(ring.save()) }
   }
 

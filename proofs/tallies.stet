@@ -18,7 +18,7 @@ spec fn follows_fault(kept: Tallies, log: [Logged], code: u8) -> Bool {
     and if kept.get(code) is some(tally) { is_true_tally(tally, log) }
 }
 
-proof fn one_more_event(log: [Logged], newest: Logged, code: u8) {
+pub proof fn one_more_event(log: [Logged], newest: Logged, code: u8) {
   spec is_its = newest.event == :fault(code)
   spec full = log + [newest]
   claim times_of(full, code) == times_of(log, code) + if is_its { [newest.time] } else { [] }

@@ -33,6 +33,21 @@ fn is_locked_out(ring: Ring, code: u8) -> Bool {
   ring.tally(code) is some(tally) and tally.spells >= 3
 }
 
+// Clearing the fault first means that the repair always ends a lockout.
+fn replace_part(edit ring: Ring, fault: u8, time: Seconds) -> Bool {
+  require ring.logged < 1 << 56
+  claim never panics
+  claim never allocates
+  claim terminates
+  claim not is_locked_out(ring, fault)
+  claim every other: u8 {
+    other == fault or is_locked_out(ring, other) == is_locked_out(old ring, other)
+  }
+
+  ring.log(:cleared(fault), time)
+  ring.record_repair(fault, note: 200, time: time)
+}
+
 fn restarted(ring: Ring) -> Ring {
   claim if ring.logged <= 1 << 56 { succeeds and result.has_contents_of(ring) }
 
@@ -58,6 +73,7 @@ fn main() {
   Console.print(report_of(log_and_save(edit ring, :fault(1), 0)))
   Console.print("{restarted(ring).is_unresolved(1)}")
   Console.print("{is_locked_out(ring, 1)}")
+  Console.print("{replace_part(edit ring, 1, 0)}")
 
   history = history_of_one(:note(1), 0)
   Console.print(history.report(event => "{event}", faultring.day_and_time))
