@@ -51,7 +51,6 @@ pub fn history_after(steps: [Step]) -> History {
     }
 
     step.apply_to(edit ring)
-    prove log[.._done + 1] == log[.._done] + [step.logged()]
     proof faultring.faults_follow_log(ring, log[.._done + 1])
     if step.restarts { ring = reloaded(ring) }
   }
@@ -81,7 +80,6 @@ pub fn tally_since_repair(
       and counts_afresh(ring, fault, log[.._done])
 
     step.apply_to(edit ring)
-    prove log[.._done + 1] == log[.._done] + [step.logged()]
     proof faultring.one_more_event(log[.._done], step.logged(), fault)
     prove counts_afresh(ring, fault, log[.._done + 1])
     if step.restarts { ring = reloaded(ring) }

@@ -58,11 +58,7 @@ proof fn dropping_stays_true(before: Ring, after: Ring, fault: u8) {
   claim every log: List<Logged> {
     if before.has_logged(log) { after.has_logged(log) }
   } by {
-    prove every code: u8 { follows_fault(after.tallies, log, code) } by {
-      prove follows_fault(before.tallies, log, code)
-    }
-
-    prove tallies_follow(after.tallies, log)
+    prove every code: u8 { follows_fault(after.tallies, log, code) }
   }
 }
 
