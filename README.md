@@ -1,5 +1,5 @@
 # faultring
-A two-kilobyte event log for an appliance. It folds repeating sequences into counts, and carries the first record of each unresolved fault forward, so the original cause survives months of noise. It also keeps a tally of each fault, which outlasts overwriting and clearing.
+A two-kilobyte event log for an appliance. It folds repeating sequences into counts, and carries the first record of each unresolved fault forward, so the original cause survives months of noise. It also keeps a tally of each fault, which outlasts overwriting and clearing, until you record a repair.
 
 Add it with `stet add path/to/faultring appliance/faultring`, and then:
 
@@ -37,6 +37,7 @@ demo/main.stet follows a dishwasher through most of a year, with named events an
 |-|-|
 | `Ring.new()` | Makes an empty ring. |
 | `ring.log(event, time)` | Logs `:note(code)`, `:fault(code)` or `:cleared(code)`. It can't fail. |
+| `ring.record_repair(fault, note, time)` | Logs the note, and drops the fault's tally unless the fault is still unresolved. It says whether a tally was dropped, and doesn't use the heap. |
 | `ring.is_unresolved(code)` | Says whether a fault has been logged since it was last cleared. |
 | `ring.tally(code)` | Gives a fault's `count`, `spells`, `counted_from`, `last_time` and `is_partial`, or none if it has no tally. It doesn't use the heap. |
 | `tally.first_time()` | Gives when the fault first ever occurred, or none if the tally is partial. |
@@ -52,6 +53,7 @@ demo/main.stet follows a dishwasher through most of a year, with named events an
 - **Carrying.** When the oldest record is the first sign of an unresolved fault, it moves to one of 16 slots, until the fault is cleared. New events don't need those slots. If all are taken, the record is overwritten, and the history says that it was lost.
 - **Tallies.** There are 16 places. A spell runs from a fault's first record to its clearing. A fault without a tally takes a free place, or else that of the resolved fault whose last occurrence was earliest. If all 16 are unresolved, it tries again at its next occurrence. Either way it's remembered as seen.
 - **Partial tallies.** A tally is partial if its fault was seen before it started, or a count would have passed 4,294,967,295. The report then says "at least" and "counted from". So a lockout such as `ring.tally(code) is some(tally) and tally.spells >= 3` never comes early, but with more than 16 different faults, or after an old image, it can come late or not at all.
+- **Repairs.** A repair frees its fault's place, and leaves its entries in the history. The fault is listed with "no tally", and if it comes back it's counted afresh, in a partial tally. An unresolved fault never loses its tally, and a repair doesn't clear it. So to end a lockout, **log `:cleared(fault)` first**, and then record the repair.
 - **Old images.** `load` opens an image from before there were tallies, and its oldest records make way if they no longer fit. The faults that it shows count as seen, and from then on every tally is partial, and the heading says "at least". `save` writes the new format, which the older version refuses, so update the technician's reader too.
 - **Power cuts.** The package does no I/O, so you choose when to save. A half-written image is refused, so write to two places in turn. At startup, load both, keep the one with the larger `logged`, and make your next save to the *other* place, so that it can't tear your only good image. tests/power_cuts.tests has an appliance that does this. To start a new history, save the new ring to both places.
 
@@ -60,7 +62,7 @@ The format is described in image.stet, old_image.stet and core/record.stet.
 bench/main.stet logs a year of events, one a second. On an x86-64 server an event took 7 ns for notes that never repeat, 13 to 28 ns in a fold, and about 60 ns with 255 faults coming and going.
 
 ## What's proved
-These hold for any events at any times, starting from a new ring, with any saves and loads in between. `history_after` in proved.stet compares the history with the full log, in the terms of truth.stet.
+These hold for any events at any times, starting from a new ring, with any repairs, saves and loads in between. `history_after` in proved.stet compares the history with the full log, in the terms of truth.stet. A repair is in that log as its note.
 - **Folds are exact.** After the carried records, the entries expand to exactly the latest events, in the order that they were logged. Each single event has its real time, and each fold its real first and last times. All other events are counted as overwritten.
 - **A new event is always logged.** The history has at least the last 252, however many records are carried.
 - **First records survive.** The history lists each unresolved fault once, and no other. It gives the time of the fault's first occurrence since it was last cleared, or says that it was lost, and never gives a later one's. A record can only be lost while all 16 slots hold other unresolved faults, and one that's being carried stays until its own fault is cleared.
@@ -69,11 +71,13 @@ These hold for any events at any times, starting from a new ring, with any saves
 - **Each fault that was logged is listed once,** with a tally or without, and no other is. The tallies come latest last occurrence first.
 
 These hold for any ring, even one that was loaded from a forged image:
-- `new`, `log`, `tally`, `save`, `load`, `history` and `"{history}"` never panic, so any image is either refused or safe to use. The exception is that `log` panics at the 2^63rd event, which at a million a second is 290,000 years away.
-- `log`, `tally`, `load` and `history` never loop forever, and `log`, `tally`, `save` and `load` never use the heap.
+- `new`, `log`, `record_repair`, `tally`, `save`, `load`, `history` and `"{history}"` never panic, so any image is either refused or safe to use. The exception is that logging panics at the 2^63rd event, which at a million a second is 290,000 years away.
+- `log`, `record_repair`, `tally`, `load` and `history` never loop forever, and `log`, `record_repair`, `tally`, `save` and `load` never use the heap.
 - `load` accepts what `save` wrote, up to 2^56 logged events, and gives back the same entries, unresolved faults, first times, tallies, faults seen and count. It refuses any image whose checksum is wrong.
 - A fault keeps its tally while it's unresolved. Places are given and tallies become partial only as described above, and notes and clearings change no tally.
-- `load` accepts an old image whose records are consistent, up to 2^56 logged events. It keeps the count, the unresolved faults and the latest records, which are at least 252 events if the image had that many. A first record is only lost if all 16 slots are taken. Just the faults that the image shows are seen, and none has a tally. If the image was true to its log, the ring stays true to it as above, except that faults from before may be unlisted.
+- A repair drops a tally, and says so, just when its fault has one and is resolved. That frees a place. It changes no other tally, nor their order, nor which faults are seen or unresolved.
+- A dropped tally's counts never come back. After any further events, repairs, saves and loads, up to 2^56 logged events, a tally of that fault is partial, and counts no more occurrences or spells than there have been since the repair. Whichever tally takes the place starts at 1 time in 1 spell.
+ records are consistent, up to 2^56 logged events. It keeps the count, the unresolved faults and the latest records, which are at least 252 events if the image had that many. A first record is only lost if all 16 slots are taken. Just the faults that the image shows are seen, and none has a tally. If the image was true to its log, the ring stays true to it as above, except that faults from before may be unlisted.
 
 ## What's only tested
 - **That repeats get folded,** so that months of them take little room. The detector is proved to report each repeat that its counters have seen, but a ring that folded less would meet the claims above. Long generated runs are compared with a plain version made of lists, and so are full rings whose fold passes 32,768 repeats and is then overwritten.
