@@ -90,4 +90,4 @@ These hold for any ring, even one that was loaded from a forged image:
 
 One bound is only checked at run time: `entry.event_count()` panics on a `Fold` of more than 2^56 events, which you'd have to build yourself.
 
-To rely on these proofs in your own program, put a claim such as `claim never panics` on your function, as tests/relying.stet does. A file that says `must not panic` can't call `log`, `save`, `load` or `history`, since that line doesn't use a package's claims.
+To rely on these proofs in your own program, put a claim such as `claim never panics` on your function, as tests/relying.stet does. A file that says `must not panic` can't call `log`, `record_repair`, `save`, `load` or `history`, since that line doesn't use a package's claims.
