@@ -62,7 +62,7 @@ The format is described in image.stet, old_image.stet and core/record.stet.
 bench/main.stet logs a year of events, one a second. On an x86-64 server an event took 7 ns for notes that never repeat, 13 to 28 ns in a fold, and about 60 ns with 255 faults coming and going.
 
 ## What's proved
-These hold for any events at any times, starting from a new ring, with any repairs, saves and loads in between. `history_after` in proved.stet compares the history with the full log, in the terms of truth.stet. A repair is in that log as its note.
+These hold for any events at any times, starting from a new ring, with any repairs and restarts in between. A restart means saving the ring and loading that same image. Loading an earlier image undoes all that came after it, even a repair. `history_after` in proved.stet compares the history with the full log of every event, in which a repair is its note. truth.stet defines the terms.
 - **Folds are exact.** After the carried records, the entries expand to exactly the latest events, in the order that they were logged. Each single event has its real time, and each fold its real first and last times. All other events are counted as overwritten.
 - **A new event is always logged.** The history has at least the last 252, however many records are carried.
 - **First records survive.** The history lists each unresolved fault once, and no other. It gives the time of the fault's first occurrence since it was last cleared, or says that it was lost, and never gives a later one's. A record can only be lost while all 16 slots hold other unresolved faults, and one that's being carried stays until its own fault is cleared.
@@ -70,24 +70,32 @@ These hold for any events at any times, starting from a new ring, with any repai
 - **Tallies are true.** One that isn't partial has exactly the log's count, spells, and first and last times. A partial one has the real last time, never overstates either count, and gives no `first_time()`.
 - **Each fault that was logged is listed once,** with a tally or without, and no other is. The tallies come latest last occurrence first.
 
-These hold for any ring, even one that was loaded from a forged image:
+These hold for any ring, even one that was loaded from a forged image. `load` refuses an image of more than 2^56 logged events, so the rules about loading only go that far.
 - `new`, `log`, `record_repair`, `tally`, `save`, `load`, `history` and `"{history}"` never panic, so any image is either refused or safe to use. The exception is that logging panics at the 2^63rd event, which at a million a second is 290,000 years away.
-- `log`, `record_repair`, `tally`, `load` and `history` never loop forever, and `log`, `record_repair`, `tally`, `save` and `load` never use the heap.
-- `load` accepts what `save` wrote, up to 2^56 logged events, and gives back the same entries, unresolved faults, first times, tallies, faults seen and count. It refuses any image whose checksum is wrong.
-- A fault keeps its tally while it's unresolved. Places are given and tallies become partial only as described above, and notes and clearings change no tally.
+- `log`, `record_repair`, `tally`, `load` and `history` never loop forever.
+- `log`, `record_repair`, `tally`, `save` and `load` never use the heap. The compiler checks this in the package's own build, and not in your program.
+- `load` accepts what `save` wrote, and gives back the same entries, unresolved faults, first times, tallies, faults seen and `logged`. It refuses any image whose checksum is wrong.
+- A fault keeps its tally while it's unresolved. Places are given and tallies become partial only as "How it behaves" says, and notes and clearings change no tally.
 - A repair drops a tally, and says so, just when its fault has one and is resolved. That frees a place. It changes no other tally, nor their order, nor which faults are seen or unresolved.
-- A dropped tally's counts never come back. After any further events, repairs, saves and loads, up to 2^56 logged events, a tally of that fault is partial, and counts no more occurrences or spells than there have been since the repair. Whichever tally takes the place starts at 1 time in 1 spell.
- records are consistent, up to 2^56 logged events. It keeps the count, the unresolved faults and the latest records, which are at least 252 events if the image had that many. A first record is only lost if all 16 slots are taken. Just the faults that the image shows are seen, and none has a tally. If the image was true to its log, the ring stays true to it as above, except that faults from before may be unlisted.
+- A dropped tally's counts never come back. After any further events, repairs and restarts, a tally of that fault is partial, and counts no more occurrences or spells than there have been since the repair. Whichever tally takes the place starts at 1 time in 1 spell.
+
+These hold for an image from before there were tallies:
+- `load` accepts it if it's undamaged and its records are consistent.
+- The ring keeps its `logged`, its unresolved faults and its latest records, which are at least 252 events if it had that many. A first record is only lost if all 16 slots are taken.
+- The faults that count as seen are just those that are unresolved in it or occur in its history. None has a tally.
+- If its history was true, the rules in the first list go on holding, except that a fault which was cleared and overwritten before that save may not be listed as seen.
+
+The proofs assume that memory doesn't run out, and that the unproved parts of Stet's libraries work as their authors say.
 
 ## What's only tested
-- **That repeats get folded,** so that months of them take little room. The detector is proved to report each repeat that its counters have seen, but a ring that folded less would meet the claims above. Long generated runs are compared with a plain version made of lists, and so are full rings whose fold passes 32,768 repeats and is then overwritten.
+- **That repeats get folded,** so that months of them take little room. A ring that folded less would still meet the rules above. Long generated runs are compared with a plain version made of lists, and so are full rings whose fold passes 32,768 repeats and is then overwritten.
 - **That a loaded ring goes on folding** just as it would have without the restart.
 - **That damage changes the checksum.** The tests flip each bit of an image, and tear a save at each byte. A CRC-32 misses about one random change in four billion, and doesn't stop a forgery, whose history may be made up.
 - **That the report prints the whole history in order,** and words each tally rightly. The proofs stop at what `history` returns.
 - **That the old format is the one that the older version wrote.** Two of its real images are in tests/old_images, and the plain version writes generated ones.
-- **That a program which imports the package can be released.** Its release proves the claims again, so test/importers.sh tries that from another project.
+- **That a program which imports the package can be released.** Its release proves again the claims that it needs, so test/importers.sh tries that from another project.
 - The two-place way of saving, the order of the `unresolved` and `untallied` lists, where each field is in the image, and the size in memory.
 
 One bound is only checked at run time: `entry.event_count()` panics on a `Fold` of more than 2^56 events, which you'd have to build yourself.
 
-To rely on these proofs in your own program, put a claim such as `claim never panics` on your function, as tests/relying.stet does. A file that says `must not panic` can't call `log`, `record_repair`, `save`, `load` or `history`, since that line doesn't use a package's claims.
+To rely on these proofs in your own program, put a claim such as `claim never panics` or `claim never allocates` on your function, as tests/relying.stet does. A file that says `must not panic` can't call `log`, `record_repair`, `save`, `load` or `history`, since that line doesn't use a package's claims that they never panic.
