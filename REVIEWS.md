@@ -19,4 +19,4 @@ Each of these follows from README.md or NOTES.md, was seen, and could hurt a use
 3. **Clearing and then repairing, as the README advises, can erase the original cause.** Log fault 24 at 10, and then noise, so that it's carried. Clear it, and record the repair. The clearing removes the carried record and the repair drops the tally, so nothing says when it began. If the wrong part was replaced, the next technician can't see that time.
 4. **A 17th unresolved fault loses its first time for good.** Log faults 1 to 17, then noise, and clear 1 to 16. The only unresolved fault is 17, with "first record lost" and no tally.
 5. **A cycle of nine events flushes the history.** Log note 99, and then 100 rounds of eight retries and a reset. Nothing folds, and note 99 is gone.
-6. **A fold's count is overwritten all at once.** Log 100,000 repeats of two notes, and then 753 other notes, a second apart. The report has "199,998 events overwritten" and two single notes, with no sign of what had been repeating.
+6. **A fold's count is overwritten all at once.** Log 100,000 repeats of two notes, and then 753 other notes, a second apart. The report has "199,998 events overwritten" and two single notes, with no sign that they had been repeating.
