@@ -1,7 +1,7 @@
 # Notes
 
 ## Open questions
-- **Should a repair drop the tally of a fault that's still unresolved?** The ticket on repairs says that the tally is dropped, but rule 9 forbids that, and the ticket doesn't name the rule or have such a case. So the rule stands: only the note is logged, and the caller is told that no tally was dropped. To end a lockout, an appliance has to clear the fault before it records the repair.
+None.
 
 ## Rules that must always hold
 1. Expanding a folded sequence gives exactly the events that were logged, in order, and its first and last times are the real ones.
@@ -36,6 +36,7 @@
 - Tallies are listed latest last occurrence first, and then the faults without one, by code. The report always has their heading.
 - A repair logs its note like any other, and nothing else, without the heap. It doesn't clear its fault, or make it count as seen.
 - A repair drops its fault's tally if the fault is resolved, and says whether it dropped one. The place is then free, and the fault is still seen, so its next tally is partial.
+- A repair of an unresolved fault logs the note, keeps the tally, and says that none was dropped.
 - A repair that dropped nothing isn't remembered, so clearing the fault afterward doesn't drop its tally.
 - An old image opens with no tallies. The faults that are unresolved in it, or occur in its history as saved, count as seen. A clearing alone doesn't show that its fault was seen. From then on every tally is partial, and the heading says "at least".
 - A ring is always saved in the new format, which the version before tallies refuses.
