@@ -402,7 +402,8 @@ fn Model.old_image(self, start: Size) -> [u8; 2048] {
   image
 }
 
-fn Model.update_firmware(edit self) {
+// An old image has no tallies, and only shows the faults that are unresolved or in its records.
+fn Model.forget_tallies(edit self) {
   @tallies = []
   @is_past_known = false
   @seen = Set.of(@firsts.keys())
@@ -411,9 +412,27 @@ fn Model.update_firmware(edit self) {
       if logged.event is :fault(code) { @seen.add(code) }
     }
   }
+}
 
+fn Model.update_firmware(edit self) {
+  @forget_tallies()
   @room = 758
   @make_room()
+}
+
+test "reading an image of either version shows every record that was saved in it" (seed: u64) {
+  set_time_limit(120s)
+  var rng = random.new(seed), ring = Ring.new(), model = Model {}, old_model = Model { room: 922 }
+  for index, step in workload.generate(seed, 4000) {
+    ring.log(step.event, step.time)
+    model.log(step.event, step.time)
+    old_model.log(step.event, step.time)
+    if index % 400 != 0 { continue }
+
+    expect Ring.load(ring.save()).history() == model.history()
+    old_model.forget_tallies()
+    expect Ring.load(old_model.old_image(start: rng.below(928))).history() == old_model.history()
+  }
 }
 
 test "an old image opens as the plain version does, and goes on like it" (seed: u64) {
