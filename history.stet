@@ -66,17 +66,22 @@ pub fn Entry.expand(self, visit: fn(Event)) {
 pub fn Ring.history(self) -> History {
   claim never panics
   claim terminates
-  claim result.entries == @carried_as_entries() + entries_of(@tape.items())
+  claim result.entries == @records().carried_as_entries() + entries_of(@tape.items())
   claim result.overwritten >= 0
   claim result.overwritten + result.entries.sum(entry => entry.events().size) == @logged
-  claim result.recent_count() == @recent_count() by { none_is_carried(@tape.items()) }
+  claim result.recent_count() == @recent_count()
 
   // Every fold expands to exactly the events that were logged, between the real times.
   claim every log: List<Logged> {
     if @has_logged(log) { result.is_end_of(log) }
   } by {
     entries_cover(@tape.items(), log, log.size - event_total(@tape.items()))
-    carried_come_first(@carried_as_entries(), entries_of(@tape.items()), log, result.overwritten)
+    carried_come_first(
+      @records().carried_as_entries(),
+      entries_of(@tape.items()),
+      log,
+      result.overwritten,
+    )
   }
 
   // The carried records are real first occurrences, in the order that they happened.
@@ -108,6 +113,18 @@ pub fn Ring.history(self) -> History {
     tallies_are_true(self, result, log)
   }
 
+  @records().history(@tallies)
+}
+
+fn Records.history(self, tallies: Tallies) -> History {
+  proved require tallies.is_valid()
+  claim never panics
+  claim terminates
+  claim @are_shown_by(result)
+  claim result.recent_count() == event_total(@tape.items()) by { none_is_carried(@tape.items()) }
+  claim result.tallies == tallies.latest_first() and result.untallied == tallies.untallied()
+  claim result.is_past_known == tallies.is_past_known
+
   var entries = List<Entry>()
   for slot, code in @carried.codes() {
     invariant entries == @carried_as_entries()[..slot]
@@ -124,10 +141,19 @@ pub fn Ring.history(self) -> History {
     entries,
     overwritten,
     unresolved: @unresolved_faults(),
-    tallies: @tallies.latest_first(),
-    untallied: @tallies.untallied(),
-    is_past_known: @tallies.is_past_known,
+    tallies: tallies.latest_first(),
+    untallied: tallies.untallied(),
+    is_past_known: tallies.is_past_known,
   }
+}
+
+// Whether a history has every one of these records, and counts all other events as overwritten. It
+// lists each unresolved fault once, with the time of its first record, and no other fault.
+spec fn Records.are_shown_by(self, history: History) -> Bool {
+  history.entries == @carried_as_entries() + entries_of(@tape.items())
+    and history.overwritten >= 0
+    and history.overwritten + history.entries.sum(entry => entry.events().size) == @logged
+    and every code: u8 { listed(history.unresolved, code) == @listing(code) }
 }
 
 // Whether a history has this ring's tallies, latest first, and each other fault that it has seen.
@@ -144,7 +170,7 @@ pub spec fn Ring.has_tallies_of(self, history: History) -> Bool {
     }
 }
 
-spec fn Ring.carried_as_entries(self) -> [Entry] {
+spec fn Records.carried_as_entries(self) -> [Entry] {
   range_list(0, @carried.codes().size)
     .map(slot => Entry.carried(@carried.codes()[slot], @carried.times()[slot]))
 }
@@ -158,21 +184,26 @@ spec fn listing_of(code: u8, first_time: Seconds?) -> [Unresolved] {
   if first_time is none { [] } else { [Unresolved { code, first_time }] }
 }
 
-fn Ring.unresolved_faults(self) -> List<Unresolved> {
-  claim every code: u8 {
-    listed(result, code)
-      == if @is_unresolved(code) {
-        [Unresolved { code, first_time: @first_time(code) }]
-      } else {
-        []
-      }
+spec fn Records.first_time(self, code: u8) -> Seconds? {
+  standing(@carried, @tape.items(), code).time()
+}
+
+spec fn Records.listing(self, code: u8) -> [Unresolved] {
+  if @faults.is_unresolved(code) {
+    [Unresolved { code, first_time: @first_time(code) }]
+  } else {
+    []
   }
+}
+
+fn Records.unresolved_faults(self) -> List<Unresolved> {
+  claim every code: u8 { listed(result, code) == @listing(code) }
 
   var found = @first_records()
   for number in 0..256 {
     invariant every code: u8 {
       listed(found, code)
-        == if code < number and @is_unresolved(code) {
+        == if code < number and @faults.is_unresolved(code) {
           [Unresolved { code, first_time: @first_time(code) }]
         } else {
           listing_of(code, @first_time(code))
@@ -181,7 +212,7 @@ fn Ring.unresolved_faults(self) -> List<Unresolved> {
 
     code = u8(number)
     prove found.any(fault => fault.code == code) == (listed(found, code).size > 0)
-    if @is_unresolved(code) and not found.any(fault => fault.code == code) {
+    if @faults.is_unresolved(code) and not found.any(fault => fault.code == code) {
       found.push(Unresolved { code, first_time: none })
     }
   }
@@ -189,7 +220,7 @@ fn Ring.unresolved_faults(self) -> List<Unresolved> {
   found
 }
 
-fn Ring.first_records(self) -> List<Unresolved> {
+fn Records.first_records(self) -> List<Unresolved> {
   claim every code: u8 { listed(result, code) == listing_of(code, @first_time(code)) }
 
   var found = List<Unresolved>()

@@ -51,7 +51,7 @@ type Records<n> { tape: Tape<n>, faults: Faults, carried: Carried, logged: Int }
   claim faults_agree(@faults, @carried, @tape.items())
   claim surviving_total(@carried, @tape.items()) <= @logged
 
-spec fn Ring.records(self) -> Records<word_count> {
+fn Ring.records(self) -> Records<word_count> {
   Records { tape: @tape, faults: @faults, carried: @carried, logged: @logged }
 }
 
