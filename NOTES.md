@@ -13,9 +13,10 @@ None.
 7. The ring fits in two kilobytes, and a saved ring either comes back as it was or is refused. It has the same tallies, and goes on just as it would have.
 8. A tally that isn't partial agrees exactly with everything ever logged. A partial one never overstates, and its start is never passed off as the fault's first.
 9. A fault never loses its tally while it's unresolved, and a fault that was seen is always listed, once.
-10. An image that was saved before there were tallies still opens. It loses only the oldest records that no longer fit, and its first records are carried as in rule 2.
+10. An image that was saved before there were tallies still opens. A ring that's loaded from it loses only the oldest records that no longer fit, and its first records are carried as in rule 2.
 11. A repair changes no other fault's tally, nor the order of those tallies.
 12. A dropped tally's counts never come back, after a save and a load or in the next tally to take its place.
+13. Reading an image shows every record that it holds. It refuses just what loading refuses, for the same reason, and never panics.
 
 ## Other rules
 - The sizes are settled: an allowance of 16 faults, 16 tallies, 256 fault codes, 256 note codes and times in 32-bit seconds. A cycle of more than 8 events doesn't fold.

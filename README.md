@@ -4,7 +4,7 @@ A two-kilobyte event log for an appliance. It folds repeating sequences into cou
 Add it with `stet add path/to/faultring appliance/faultring`, and then:
 
 ```stet
-import appliance/faultring { Ring }
+import appliance/faultring { History, Ring }
 
 fn main() {
   // In the appliance. Each event has a code from 0 to 255, and a time in seconds.
@@ -18,7 +18,7 @@ fn main() {
   image = ring.save()  // These 2,048 bytes are for your EEPROM or flash.
 
   // On the technician's laptop.
-  Console.print("{Ring.load(image).history()}")
+  Console.print("{History.read(image)}")
 }
 ```
 ```text
@@ -42,7 +42,8 @@ demo/main.stet follows a dishwasher through most of a year, with named events an
 | `ring.tally(code)` | Gives a fault's `count`, `spells`, `counted_from`, `last_time` and `is_partial`, or none if it has no tally. It doesn't use the heap. |
 | `tally.first_time()` | Gives when the fault first ever occurred, or none if the tally is partial. |
 | `ring.logged` | Counts every event that was ever logged. |
-| `ring.save()`, `Ring.load(image)` | Turn a ring into 2,048 bytes and back. `load` fails with `BadImage` for blank or damaged memory. |
+| `ring.save()`, `Ring.load(image)` | Turn a ring into 2,048 bytes and back, to go on logging. `load` fails with `BadImage` for blank or damaged memory. |
+| `History.read(image)` | Gives all the history that an image holds, for a technician. It fails just as `load` does. |
 | `ring.history()` | Gives the surviving `entries` in true order, the `unresolved` faults, and how many events were `overwritten`. It also has the `tallies`, the `untallied` faults that were seen, and `is_past_known`. |
 | `entry.expand(visit)` | Calls `visit` with each event that an entry stands for. |
 | `history.report(name_of, time_text)` | Gives the same text as `"{history}"`, with your own words for events and times. |
@@ -54,7 +55,7 @@ demo/main.stet follows a dishwasher through most of a year, with named events an
 - **Tallies.** There are 16 places. A spell runs from a fault's first record to its clearing. A fault without a tally takes a free place, or else that of the resolved fault whose last occurrence was earliest. If all 16 are unresolved, it tries again at its next occurrence. Either way it's remembered as seen.
 - **Partial tallies.** A tally is partial if its fault was seen before it started, or a count would have passed 4,294,967,295. The report then says "at least" and "counted from". So a lockout such as `ring.tally(code) is some(tally) and tally.spells >= 3` never comes early, but with more than 16 different faults, or after an old image, it can come late or not at all.
 - **Repairs.** A repair frees its fault's place, and leaves its entries in the history. The fault is listed with "no tally", and if it comes back it's counted afresh, in a partial tally. An unresolved fault never loses its tally, and a repair doesn't clear it. So to end a lockout, **log `:cleared(fault)` first**, and then record the repair.
-- **Old images.** `load` opens an image from before there were tallies, and its oldest records make way if they no longer fit. The faults that it shows count as seen, and from then on every tally is partial, and the heading says "at least". `save` writes the new format, which the older version refuses, so update the technician's reader too.
+- **Old images.** An image from before there were tallies can hold more than a ring now does. `History.read` shows all of it, as the older version did. `load` opens it too, but **can drop records that reading shows**, since the oldest make way if they no longer fit. So read or copy an old image before updated firmware saves over it. The faults that it shows count as seen, and from then on every tally is partial, and the heading says "at least". `save` writes the new format, which the older version refuses, so update the technician's reader too.
 - **Power cuts.** The package does no I/O, so you choose when to save. A half-written image is refused, so write to two places in turn. At startup, load both, keep the one with the larger `logged`, and make your next save to the *other* place, so that it can't tear your only good image. tests/power_cuts.tests has an appliance that does this. To start a new history, save the new ring to both places.
 
 The format is described in image.stet, old_image.stet and core/record.stet.
@@ -71,19 +72,21 @@ These hold for any events at any times, starting from a new ring, with any repai
 - **Each fault that was logged is listed once,** with a tally or without, and no other is. The tallies come latest last occurrence first.
 
 These hold for any ring, even one that was loaded from a forged image. `load` refuses an image of more than 2^56 logged events, so the rules about loading only go that far.
-- `new`, `log`, `record_repair`, `tally`, `save`, `load`, `history` and `"{history}"` never panic, so any image is either refused or safe to use. The exception is that logging panics at the 2^63rd event, which at a million a second is 290,000 years away.
-- `log`, `record_repair`, `tally`, `load` and `history` never loop forever.
+- `new`, `log`, `record_repair`, `tally`, `save`, `load`, `history`, `History.read` and `"{history}"` never panic, so any image is either refused or safe to use. The exception is that logging panics at the 2^63rd event, which at a million a second is 290,000 years away.
+- `log`, `record_repair`, `tally`, `load`, `history` and `History.read` never loop forever.
 - `log`, `record_repair`, `tally`, `save` and `load` never use the heap. The compiler checks this in the package's own build, and not in your program.
 - `load` accepts what `save` wrote, and gives back the same entries, unresolved faults, first times, tallies, faults seen and `logged`. It refuses any image whose checksum is wrong.
+- `History.read` refuses just the images that `load` does, for the same reason. For one that `save` wrote, it gives the ring's entries, count overwritten, unresolved faults, first times, tallies and faults seen.
 - A fault keeps its tally while it's unresolved. Places are given and tallies become partial only as "How it behaves" says, and notes and clearings change no tally.
 - A repair drops a tally, and says so, just when its fault has one and is resolved. That frees a place. It changes no other tally, nor their order, nor which faults are seen or unresolved.
 - A dropped tally's counts never come back. After any further events, repairs and restarts, a tally of that fault is partial, and counts no more occurrences or spells than there have been since the repair. Whichever tally takes the place starts at 1 time in 1 spell.
 
 These hold for an image from before there were tallies:
 - `load` accepts it if it's undamaged and its records are consistent.
-- The ring keeps its `logged`, its unresolved faults and its latest records, which are at least 252 events if it had that many. A first record is only lost if all 16 slots are taken.
+- `History.read` gives every record in it, and counts only the other events as overwritten. It lists each unresolved fault once, with the time of its first record if the image has that.
+- A loaded ring keeps its `logged`, its unresolved faults and its latest records, which are at least 252 events if it had that many. A first record is only lost if all 16 slots are taken.
 - The faults that count as seen are just those that are unresolved in it or occur in its history. None has a tally.
-- If its history was true, the rules in the first list go on holding, except that a fault which was cleared and overwritten before that save may not be listed as seen.
+- If its history was true, the rules in the first list go on holding for a loaded ring, except that a fault which was cleared and overwritten before that save may not be listed as seen.
 
 The proofs assume that memory doesn't run out, and that the unproved parts of Stet's libraries work as their authors say.
 
@@ -92,10 +95,10 @@ The proofs assume that memory doesn't run out, and that the unproved parts of St
 - **That a loaded ring goes on folding** just as it would have without the restart.
 - **That damage changes the checksum.** The tests flip each bit of an image, and tear a save at each byte. A CRC-32 misses about one random change in four billion, and doesn't stop a forgery, whose history may be made up.
 - **That the report prints the whole history in order,** and words each tally rightly. The proofs stop at what `history` returns.
-- **That the old format is the one that the older version wrote.** Two of its real images are in tests/old_images, and the plain version writes generated ones.
+- **That the old format is the one that the older version wrote,** and that reading gives the answers that it gave. Five of its real images are in tests/old_images, and the plain version writes generated ones.
 - **That a program which imports the package can be released.** Its release proves again the claims that it needs, so test/importers.sh tries that from another project.
 - The two-place way of saving, the order of the `unresolved` and `untallied` lists, where each field is in the image, and the size in memory.
 
 One bound is only checked at run time: `entry.event_count()` panics on a `Fold` of more than 2^56 events, which you'd have to build yourself.
 
-To rely on these proofs in your own program, put a claim such as `claim never panics` or `claim never allocates` on your function, as tests/relying.stet does. A file that says `must not panic` can't call `log`, `record_repair`, `save`, `load` or `history`, since that line doesn't use a package's claims that they never panic.
+To rely on these proofs in your own program, put a claim such as `claim never panics` or `claim never allocates` on your function, as tests/relying.stet does. A file that says `must not panic` can't call `log`, `record_repair`, `save`, `load`, `history` or `History.read`, since that line doesn't use a package's claims that they never panic.

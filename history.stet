@@ -116,6 +116,36 @@ pub fn Ring.history(self) -> History {
   @records().history(@tallies)
 }
 
+// Returns all that an image holds. For one from before there were tallies, that can be more than a
+// ring which is loaded from it has room for. It refuses just what `Ring.load` does.
+pub fn History.read(image: [u8]) -> History fails BadImage {
+  claim never panics
+  claim terminates
+  claim every saved: Ring {
+    if is_intact(image) and saved.is_saved_in(image) and saved.logged <= 1 << 56 {
+      succeeds and saved.records().are_shown_by(result) and saved.has_tallies_of(result)
+    }
+  }
+
+  claim every saved: Records<old_word_count> {
+    if is_intact_and_old(image) and saved.are_saved_in(image) and saved.logged <= 1 << 56 {
+      succeeds
+        and saved.are_shown_by(result)
+        and result.tallies.is_empty()
+        and not result.is_past_known
+        and every code: u8 { result.mentions(code) == Int(saved.show(code)) }
+    }
+  }
+
+  ring = Ring.load(image)
+  proof matches_keep_first_times(ring.records())
+  if not image.starts_with(old_magic) { return ring.history() }
+
+  records = records_in<old_word_count>(image) else fail :inconsistent
+  proof matches_keep_first_times(records)
+  records.history(tallies_after(records))
+}
+
 fn Records.history(self, tallies: Tallies) -> History {
   proved require tallies.is_valid()
   claim never panics

@@ -1,8 +1,8 @@
 // Laws about several calls. This file is only here for its proofs.
 import ./core/record { Count, Period, Record, Symbol }
 import ./faultring {
-  Entry, Event, History, Logged, Ring, Seconds, Tally, began_at, count_unresolved, is_true_tally,
-  listed,
+  BadImage, Entry, Event, History, Logged, Ring, Seconds, Tally, began_at, count_unresolved,
+  is_true_tally, listed,
 }
 
 pub type Action = log(Event) | repair(fault: u8, note: u8)
@@ -109,6 +109,16 @@ pub fn report_after(image: [u8], steps: [Step]) -> Text {
   }
 
   "{ring.history()}"
+}
+
+// Reading refuses just the images that loading refuses, and for the same reason.
+pub fn refusals_of(image: [u8]) -> (BadImage?, BadImage?) {
+  claim result.0 == result.1
+
+  var of_reading: BadImage? = none, of_loading: BadImage? = none
+  _ = History.read(image) catch reason { of_reading = reason }
+  _ = Ring.load(image) catch reason { of_loading = reason }
+  (of_reading, of_loading)
 }
 
 // An event's kind, code and gap come back exactly as they were written.

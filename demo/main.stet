@@ -1,6 +1,6 @@
 // A dishwasher's filter clogs in its first week. It goes on washing for months, until the drain
 // pump gives out and it retries all day. Then a technician reads its log.
-import faultring { Event, Ring, Seconds }
+import faultring { Event, History, Ring, Seconds }
 
 table Note      | title: Str {
   door_closed   | "door closed"
@@ -68,7 +68,7 @@ fn run_dishwasher() -> [u8; faultring.image_size] {
 }
 
 fn main() {
-  history = Ring.load(run_dishwasher()).history()
+  history = History.read(run_dishwasher())
   report = history.report(name_of, faultring.day_and_time)
 
   // A full ring takes hundreds of lines, so this shows the two ends.

@@ -61,3 +61,11 @@ proof fn others_stay_listed(faults: [Unresolved], code: u8) {
       == if other == code { [] } else { listed(faults, other) }
   }
 }
+
+proof fn matches_keep_first_times<n>(records: Records<n>) {
+  claim every saved: Records<n> {
+    if records.match_with(saved) {
+      every code: u8 { saved.first_time(code) == records.first_time(code) }
+    }
+  }
+}

@@ -1,5 +1,5 @@
 import crc
-import faultring { BadImage, Ring, Tally }
+import faultring { BadImage, History, Ring, Tally }
 import random
 import ./workload
 
@@ -204,6 +204,7 @@ test "impossible records are refused" {
 
   for words in cases {
     expect Ring.load(image_by_hand(words, is_old)) fails :inconsistent
+    expect History.read(image_by_hand(words, is_old)) fails :inconsistent
   }
 }
 

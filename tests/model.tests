@@ -429,9 +429,9 @@ test "reading an image of either version shows every record that was saved in it
     old_model.log(step.event, step.time)
     if index % 400 != 0 { continue }
 
-    expect Ring.load(ring.save()).history() == model.history()
+    expect History.read(ring.save()) == model.history()
     old_model.forget_tallies()
-    expect Ring.load(old_model.old_image(start: rng.below(928))).history() == old_model.history()
+    expect History.read(old_model.old_image(start: rng.below(928))) == old_model.history()
   }
 }
 

@@ -8,15 +8,12 @@ const cleared_cause: [u8] = embed "old_images/cleared_cause.bin"
 const seventeen_faults: [u8] = embed "old_images/seventeen_faults.bin"
 const seventeen_overwritten: [u8] = embed "old_images/seventeen_overwritten.bin"
 
-// This is the README's way.
-fn read_image(image: [u8]) -> History { Ring.load(image).history() }
-
 fn notes(count: Size, from: u32) -> List<Entry> {
   List.filled_by(count, i => Entry.single(:note(u8(i % 200)), from + u32(i)))
 }
 
 test "reading an old image shows an original cause that loading has no room for" {
-  history = read_image(cleared_cause)
+  history = History.read(cleared_cause)
   expect history.entries.size == 803 and history.overwritten == 0
   expect history.entries[3..] == notes(800, from: 200_101)
   expect "{history}".starts_with("""
@@ -34,7 +31,7 @@ test "reading an old image shows an original cause that loading has no room for"
 }
 
 test "reading an old image gives a first record that loading has no slot for" {
-  history = read_image(seventeen_faults)
+  history = History.read(seventeen_faults)
   codes = List.filled_by(17, at => u8(at + 1))
   expect history == History {
     entries: codes.map(code => Entry.single(:fault(code), code)) + notes(800, from: 100),
@@ -50,11 +47,20 @@ test "reading an old image gives a first record that loading has no slot for" {
 }
 
 test "reading an old image reports just what the old version had overwritten" {
-  history = read_image(seventeen_overwritten)
+  history = History.read(seventeen_overwritten)
   expect history.entries[..16] == List.filled_by(16, at => Entry.carried(u8(at + 1), u32(at + 1)))
   expect history.entries[16..] == notes(2000, from: 100).last_items(922)
   expect history.unresolved.last() == Unresolved { code: 17, first_time: none }
   expect "{history}".contains(
     "\n  (1,079 events overwritten up to here)\n  day 0 00:19:38  note 78\n"
   )
+}
+
+test "reading refuses what loading refuses, for the same reason" {
+  var damaged = copy cleared_cause
+  damaged[2047] ^= 1
+  expect History.read(cleared_cause[1..]) fails :wrong_size(2047)
+  expect History.read([u8(each(0, 0xff)); 2048]) fails :not_a_ring
+  expect History.read(damaged) fails :bad_checksum
+  expect Ring.load(damaged) fails :bad_checksum
 }

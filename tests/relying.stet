@@ -60,6 +60,12 @@ fn report_of(image: [u8]) -> Text {
   "{Ring.load(image).history()}"
 }
 
+fn whole_report_of(image: [u8]) -> Text {
+  claim never panics
+
+  "{History.read(image)}"
+}
+
 fn events_of(entry: Entry) -> List<Event> {
   claim result == entry.events()
 
@@ -71,6 +77,7 @@ fn events_of(entry: Entry) -> List<Event> {
 fn main() {
   var ring = Ring.new()
   Console.print(report_of(log_and_save(edit ring, :fault(1), 0)))
+  Console.print(whole_report_of(ring.save()))
   Console.print("{restarted(ring).is_unresolved(1)}")
   Console.print("{is_locked_out(ring, 1)}")
   Console.print("{replace_part(edit ring, 1, 0)}")
