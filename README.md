@@ -56,11 +56,60 @@ demo/main.stet follows a dishwasher through most of a year, with named events an
 - **Partial tallies.** A tally is partial if its fault was seen before it started, or a count would have passed 4,294,967,295. The report then says "at least" and "counted from". So a lockout such as `ring.tally(code) is some(tally) and tally.spells >= 3` never comes early, but with more than 16 different faults, or after an old image, it can come late or not at all.
 - **Repairs.** A repair frees its fault's place, and leaves its entries in the history. The fault is listed with "no tally", and if it comes back it's counted afresh, in a partial tally. An unresolved fault never loses its tally, and a repair doesn't clear it. So to end a lockout, **log `:cleared(fault)` first**, and then record the repair.
 - **Old images.** An image from before there were tallies can hold more than a ring now does. `History.read` shows all of it, as the older version did. `load` opens it too, but **can drop records that reading shows**, since the oldest make way if they no longer fit. So read or copy an old image before updated firmware saves over it. The faults that it shows count as seen, and from then on every tally is partial, and the heading says "at least". `save` writes the new format, which the older version refuses, so update the technician's reader too.
-- **Power cuts.** The package does no I/O, so you choose when to save. A half-written image is refused, so write to two places in turn. At startup, load both, keep the one with the larger `logged`, and make your next save to the *other* place, so that it can't tear your only good image. tests/power_cuts.tests has an appliance that does this. To start a new history, save the new ring to both places.
+- **Power cuts.** The package does no I/O, so you choose when to save. A half-written image is refused, so write to two places in turn. At startup, load both, keep the one with the larger `logged`, and make your next save to the *other* place, so that it can't tear your only good image. The appliance below does this. To start a new history, save the new ring to both places.
 
 The format is described in image.stet, old_image.stet and core/record.stet.
 
 bench/main.stet logs a year of events, one a second. On an x86-64 server an event took 7 ns for notes that never repeat, 13 to 28 ns in a fold, and about 60 ns with 255 faults coming and going.
+
+## In an appliance
+Copy firmware/appliance.stet, and provide its `Memory`:
+
+```stet
+// An appliance that saves to two places, and locks out at a fault's third spell.
+import appliance/faultring { Ring, Seconds, image_size }
+
+pub type Place = Int where 0 <= it <= 1
+
+// Your EEPROM or flash. A write mustn't return until it's finished, or disturb the other place.
+pub port Memory {
+  read(place: Place) -> [u8; image_size]
+  write(place: Place, image: [u8; image_size])
+}
+
+pub type Fault = u8
+pub type Appliance { pub readonly ring: Ring, next: Place }
+
+// The next save goes to the other place, so that it can't tear the only good image.
+pub fn Appliance.start_up() -> Appliance {
+  var appliance = Appliance { ring: Ring.new(), next: 0 }
+  for place in 0..2 {
+    ring = Ring.load(Memory.read(place)) catch _ { continue }
+    if ring.logged > appliance.ring.logged { appliance = Appliance { ring, next: 1 - place } }
+  }
+
+  appliance
+}
+
+pub fn Appliance.save(edit self) {
+  Memory.write(@next, @ring.save())
+  @next = 1 - @next
+}
+
+pub fn Appliance.note(edit self, code: u8, time: Seconds) { @ring.log(:note(code), time) }
+pub fn Appliance.clear(edit self, fault: Fault, time: Seconds) { @ring.log(:cleared(fault), time) }
+pub fn Appliance.raise(edit self, fault: Fault, time: Seconds) { @ring.log(:fault(fault), time) }
+
+pub fn Appliance.is_locked_out(self, fault: Fault) -> Bool {
+  @ring.tally(fault) is some(tally) and tally.spells >= 3
+}
+
+pub fn Appliance.repair(edit self, fault: Fault, note: u8, time: Seconds) {
+  if @ring.is_unresolved(fault) { @clear(fault, time) }
+  _ = @ring.record_repair(fault, note, time)
+  @save()
+}
+```
 
 ## What's proved
 These hold for any events at any times, starting from a new ring, with any repairs and restarts in between. A restart means saving the ring and loading that same image. Loading an earlier image undoes all that came after it, even a repair. `history_after` in proved.stet compares the history with the full log of every event, in which a repair is its note. truth.stet defines the terms.

@@ -7,17 +7,24 @@ package=$PWD
 work=$(mktemp -d)
 trap 'rm -rf "$work"' EXIT
 
-# Prints the README's first block of code in this language.
+# Prints the README's first block of code in this language, or its second.
 readme_block() {
-  awk -v start="\`\`\`$1" '$0 == start { on = 1; next } on && /^```/ { exit } on' "$package/README.md"
+  awk -v start="\`\`\`$1" -v wanted="${2:-1}" '
+    $0 == start && ++seen == wanted { on = 1; next }
+    on && /^```/ { exit }
+    on
+  ' "$package/README.md"
 }
+
+# Prints one of this package's files as a user would write it.
+as_user() { sed 's|^import faultring|import appliance/faultring|' "$package/$1"; }
 
 stet new "$work/user" tool empty
 cd "$work/user"
 stet add "$package" appliance/faultring
 
 for program in tests/relying.stet demo/main.stet; do
-  sed 's|^import faultring|import appliance/faultring|' "$package/$program" > src/main.stet
+  as_user "$program" > src/main.stet
   stet prove --thorough
 done
 
@@ -25,3 +32,8 @@ readme_block stet > src/main.stet
 stet release
 out/main > "$work/printed"
 readme_block text | diff - "$work/printed"
+
+# The README's appliance is the one that's tested.
+as_user firmware/appliance.stet > src/appliance.stet
+readme_block stet 2 | diff - src/appliance.stet
+stet check src/appliance.stet

@@ -1,0 +1,60 @@
+type Written = Int where 0 <= it <= image_size
+
+shared type FakeMemory {
+  places: [[u8; image_size]; 2] = [[0xff; image_size]; 2],
+  bytes_until_cut: Size? = none,
+}
+
+FakeMemory is Memory {
+  fn read(self, place: Place) -> [u8; image_size] { @places[place] }
+
+  fn write(edit self, place: Place, image: [u8; image_size]) {
+    written = min(@bytes_until_cut else image_size, image_size)
+    @places[place][..written].copy_from(image[..written])
+    @bytes_until_cut = @bytes_until_cut.map(left => left - written)
+  }
+}
+
+with Memory = FakeMemory {}
+
+fn Appliance.restart(edit self) {
+  Memory.bytes_until_cut = none
+  self = Appliance.start_up()
+}
+
+fn Appliance.lose_power_while_saving(edit self, written: Written) {
+  Memory.bytes_until_cut = written
+  @save()
+  @restart()
+}
+
+test "two power cuts in a row don't lose the history" {
+  var appliance = Appliance.start_up()
+  appliance.raise(24, 10)
+  appliance.save()
+  for time in u32(20)..22 {
+    appliance.note(1, time)
+    appliance.lose_power_while_saving(written: 100)
+  }
+
+  expect appliance.ring.history().entries == [:single(:fault(24), 10)]
+}
+
+type Step = log(u8) | save | restart | torn_save(Written)
+
+test "an appliance always starts with the last ring that it saved whole" (steps: List<Step>) {
+  var appliance = Appliance.start_up(), last_saved = Ring.new().save()
+  for step in steps {
+    image = appliance.ring.save()
+    match step {
+      :log(code) => appliance.ring.log(:fault(code), u32(code))
+      :save => appliance.save()
+      :restart => appliance.restart()
+      :torn_save(written) => appliance.lose_power_while_saving(written)
+    }
+
+    // A torn save is whole if the bytes that it didn't reach were right already.
+    if Memory.places.has(image) { last_saved = image }
+    if step is :restart | :torn_save(_) { expect appliance.ring.save() == last_saved }
+  }
+}
