@@ -58,3 +58,37 @@ test "an appliance always starts with the last ring that it saved whole" (steps:
     if step is :restart | :torn_save(_) { expect appliance.ring.save() == last_saved }
   }
 }
+
+fn Appliance.have_spell(edit self, fault: Fault, time: Seconds) {
+  @raise(fault, time)
+  @clear(fault, time + 10)
+}
+
+test "a lockout lasts from the third spell until its own repair, through 16 other faults" {
+  var appliance = Appliance.start_up()
+  appliance.have_spell(24, 10)
+  appliance.have_spell(24, 30)
+  expect not appliance.is_locked_out(24)
+  appliance.raise(24, 50)
+  expect appliance.is_locked_out(24)
+  appliance.clear(24, 60)
+  for fault in u8(1)..=16 {
+    appliance.have_spell(fault, 100 * u32(fault))
+    appliance.save()
+    appliance.restart()
+    expect appliance.is_locked_out(24)
+  }
+
+  appliance.repair(7, note: 200, time: 2000)
+  expect appliance.is_locked_out(24)
+  appliance.repair(24, note: 200, time: 2100)
+  expect not appliance.is_locked_out(24)
+  appliance.restart()
+  expect not appliance.is_locked_out(24)
+
+  appliance.have_spell(24, 2200)
+  appliance.have_spell(24, 2300)
+  expect not appliance.is_locked_out(24)
+  appliance.raise(24, 2400)
+  expect appliance.is_locked_out(24)
+}
