@@ -92,3 +92,52 @@ test "a lockout lasts from the third spell until its own repair, through 16 othe
   appliance.raise(24, 2400)
   expect appliance.is_locked_out(24)
 }
+
+// There are few of these, so that steps often name the same one.
+type Watched = u8 where it < 3
+
+type Happening =
+  | raise(Watched)
+  | clear(Watched)
+  | spells(Watched)
+  | repair(Watched)
+  | crowd(are_cleared: Bool)
+  | noise
+  | save
+  | restart
+
+fn Appliance.go_through(edit self, happening: Happening) {
+  match happening {
+    :raise(fault) => @raise(fault, 0)
+    :clear(fault) => @clear(fault, 0)
+    :spells(fault) => for _ in 0..2 { @have_spell(fault, 0) }
+    :repair(fault) => @repair(fault, note: 200, time: 0)
+    :crowd(are_cleared) => for fault in u8(100)..120 {
+      @raise(fault, 0)
+      if are_cleared { @clear(fault, 0) }
+    }
+    :noise => for index in 0..800 { @note(u8(index % 200), 0) }
+    :save => @save()
+    :restart => @restart()
+  }
+}
+
+test "only a fault's repair ends its lockout, and only spells since then begin one" (
+  happenings: List<Happening>,
+) {
+  var appliance = Appliance.start_up(), spells = [0; 3]
+  for happening in happenings {
+    before = appliance.ring
+    was_locked = List.filled_by(3, fault => appliance.is_locked_out(u8(fault)))
+    appliance.go_through(happening)
+    if happening is :raise(fault) | :spells(fault) {
+      spells[fault] += Int(not before.is_unresolved(fault)) + Int(happening is :spells(_))
+    }
+
+    if happening is :repair(fault) { spells[fault] = 0 }
+    for fault in u8(0)..3 {
+      if was_locked[fault] and happening != :repair(fault) { expect appliance.is_locked_out(fault) }
+      if spells[fault] < 3 { expect not appliance.is_locked_out(fault) }
+    }
+  }
+}
