@@ -53,8 +53,8 @@ demo/main.stet follows a dishwasher through most of a year, with named events an
 - **Folding.** A sequence of 1 to 8 events is folded once its whole repeats number at least two and cover at least 12 events. A fold keeps its first and last times, and shorter runs keep every time. A longer cycle, such as ten retries and then a reset, fills the ring, and only the carried records outlast it.
 - **Carrying.** When the oldest record is the first sign of an unresolved fault, it moves to one of 16 slots, until the fault is cleared. New events don't need those slots. If all are taken, the record is overwritten, and the history says that it was lost.
 - **Tallies.** There are 16 places. A spell runs from a fault's first record to its clearing. A fault without a tally takes a free place, or else that of the resolved fault whose last occurrence was earliest. If all 16 are unresolved, it tries again at its next occurrence. Either way it's remembered as seen.
-- **Partial tallies.** A tally is partial if its fault was seen before it started, or a count would have passed 4,294,967,295. The report then says "at least" and "counted from". So a lockout such as `ring.tally(code) is some(tally) and tally.spells >= 3` never comes early, but with more than 16 different faults, or after an old image, it can come late or not at all.
-- **Repairs.** A repair frees its fault's place, and leaves its entries in the history. The fault is listed with "no tally", and if it comes back it's counted afresh, in a partial tally. An unresolved fault never loses its tally, and a repair doesn't clear it. So to end a lockout, **log `:cleared(fault)` first**, and then record the repair.
+- **Partial tallies.** A tally is partial if its fault was seen before it started, or a count would have passed 4,294,967,295. The report then says "at least" and "counted from". A resolved fault can also lose its tally, so don't read a lockout from that alone. The appliance below has one that lasts.
+- **Repairs.** A repair frees its fault's place, and leaves its entries in the history. The fault is listed with "no tally", and if it comes back it's counted afresh, in a partial tally. An unresolved fault never loses its tally, and a repair doesn't clear it. So to count a fault afresh, **log `:cleared(fault)` first**, and then record the repair.
 - **Old images.** An image from before there were tallies can hold more than a ring now does. `History.read` shows all of it, as the older version did. `load` opens it too, but **can drop records that reading shows**, since the oldest make way if they no longer fit. So read or copy an old image before updated firmware saves over it. The faults that it shows count as seen, and from then on every tally is partial, and the heading says "at least". `save` writes the new format, which the older version refuses, so update the technician's reader too.
 - **Power cuts.** The package does no I/O, so you choose when to save. A half-written image is refused, so write to two places in turn. At startup, load both, keep the one with the larger `logged`, and make your next save to the *other* place, so that it can't tear your only good image. The appliance below does this. To start a new history, save the new ring to both places.
 
@@ -63,7 +63,7 @@ The format is described in image.stet, old_image.stet and core/record.stet.
 bench/main.stet logs a year of events, one a second. On an x86-64 server an event took 7 ns for notes that never repeat, 13 to 28 ns in a fold, and about 60 ns with 255 faults coming and going.
 
 ## In an appliance
-Copy firmware/appliance.stet, and provide its `Memory`:
+Copy firmware/appliance.stet, and provide its `Memory`. Log everything through it, and don't run while any fault `is_locked_out`.
 
 ```stet
 // An appliance that saves to two places, and locks out at a fault's third spell.
@@ -77,7 +77,11 @@ pub port Memory {
   write(place: Place, image: [u8; image_size])
 }
 
-pub type Fault = u8
+// The codes from 128 up are set aside. Fault 24 is locked out while fault 152 is unresolved, since
+// a ring never forgets that, and a resolved fault can lose its tally.
+pub type Fault = u8 where it < 128
+fn lock_of(fault: Fault) -> u8 { fault + 128 }
+
 pub type Appliance { pub readonly ring: Ring, next: Place }
 
 // The next save goes to the other place, so that it can't tear the only good image.
@@ -88,6 +92,8 @@ pub fn Appliance.start_up() -> Appliance {
     if ring.logged > appliance.ring.logged { appliance = Appliance { ring, next: 1 - place } }
   }
 
+  // Earlier firmware may have locked out by the tally alone.
+  for fault in u8(0)..128 { appliance.lock_if_due(fault) }
   appliance
 }
 
@@ -98,18 +104,38 @@ pub fn Appliance.save(edit self) {
 
 pub fn Appliance.note(edit self, code: u8, time: Seconds) { @ring.log(:note(code), time) }
 pub fn Appliance.clear(edit self, fault: Fault, time: Seconds) { @ring.log(:cleared(fault), time) }
-pub fn Appliance.raise(edit self, fault: Fault, time: Seconds) { @ring.log(:fault(fault), time) }
 
-pub fn Appliance.is_locked_out(self, fault: Fault) -> Bool {
-  @ring.tally(fault) is some(tally) and tally.spells >= 3
+pub fn Appliance.raise(edit self, fault: Fault, time: Seconds) {
+  @ring.log(:fault(fault), time)
+  @lock_if_due(fault)
+}
+
+pub fn Appliance.is_locked_out(self, fault: Fault) -> Bool { @ring.is_unresolved(lock_of(fault)) }
+
+fn Appliance.lock_if_due(edit self, fault: Fault) {
+  tally = @ring.tally(fault) else return
+  if tally.spells < 3 or @is_locked_out(fault) { return }
+  @ring.log(:fault(lock_of(fault)), tally.last_time)
+  @save()  // Otherwise pulling the plug would end it.
 }
 
 pub fn Appliance.repair(edit self, fault: Fault, note: u8, time: Seconds) {
   if @ring.is_unresolved(fault) { @clear(fault, time) }
   _ = @ring.record_repair(fault, note, time)
+  if @is_locked_out(fault) {
+    @ring.log(:cleared(lock_of(fault)), time)
+    _ = @ring.record_repair(lock_of(fault), note, time)  // This frees the lock's own tally.
+  }
+
   @save()
 }
 ```
+
+### Lockouts
+A lockout begins at a fault's third spell, and never before. It lasts through any other events and restarts, until `repair` clears and repairs that fault. After that it takes three more spells.
+- **With more than 16 different faults, or after an old image, it can begin late or not at all.** The lock code of each fault that's locked out counts as one of those 16, so with all 16 in use, one lockout can delay the next. Spells that weren't saved before a power cut aren't counted either.
+- Each fault that can lock out needs a code that's set aside for it, and was never used for anything else. If you already use codes from 128 up, change `Fault` and `lock_of`.
+- The technician sees a lockout as an unresolved fault, such as 152 for fault 24, which is carried like any other. Its repair logs the note twice, once for each code.
 
 ## What's proved
 These hold for any events at any times, starting from a new ring, with any repairs and restarts in between. A restart means saving the ring and loading that same image. Loading an earlier image undoes all that came after it, even a repair. `history_after` in proved.stet compares the history with the full log of every event, in which a repair is its note. truth.stet defines the terms.
@@ -137,6 +163,10 @@ These hold for an image from before there were tallies:
 - The faults that count as seen are just those that are unresolved in it or occur in its history. None has a tally.
 - If its history was true, the rules in the first list go on holding for a loaded ring, except that a fault which was cleared and overwritten before that save may not be listed as seen.
 
+These hold for the appliance above, once it has started up:
+- A lockout lasts until its own fault's `repair`, which always ends it, and leaves that fault resolved and without a tally.
+- One begins only when its own fault is raised, and never before that fault's third spell in the full log. It does begin if the fault's tally then has three spells.
+
 The proofs assume that memory doesn't run out, and that the unproved parts of Stet's libraries work as their authors say.
 
 ## What's only tested
@@ -146,6 +176,7 @@ The proofs assume that memory doesn't run out, and that the unproved parts of St
 - **That the report prints the whole history in order,** and words each tally rightly. The proofs stop at what `history` returns.
 - **That the old format is the one that the older version wrote,** and that reading gives the answers that it gave. Five of its real images are in tests/old_images, and the plain version writes generated ones.
 - **That a program which imports the package can be released.** Its release proves again the claims that it needs, so test/importers.sh tries that from another project.
+- **That a lockout survives restarts,** and that the next one takes three spells after the repair.
 - The two-place way of saving, the order of the `unresolved` and `untallied` lists, where each field is in the image, and the size in memory.
 
 One bound is only checked at run time: `entry.event_count()` panics on a `Fold` of more than 2^56 events, which you'd have to build yourself.

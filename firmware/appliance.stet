@@ -9,7 +9,11 @@ pub port Memory {
   write(place: Place, image: [u8; image_size])
 }
 
-pub type Fault = u8
+// The codes from 128 up are set aside. Fault 24 is locked out while fault 152 is unresolved, since
+// a ring never forgets that, and a resolved fault can lose its tally.
+pub type Fault = u8 where it < 128
+fn lock_of(fault: Fault) -> u8 { fault + 128 }
+
 pub type Appliance { pub readonly ring: Ring, next: Place }
 
 // The next save goes to the other place, so that it can't tear the only good image.
@@ -20,6 +24,8 @@ pub fn Appliance.start_up() -> Appliance {
     if ring.logged > appliance.ring.logged { appliance = Appliance { ring, next: 1 - place } }
   }
 
+  // Earlier firmware may have locked out by the tally alone.
+  for fault in u8(0)..128 { appliance.lock_if_due(fault) }
   appliance
 }
 
@@ -30,14 +36,28 @@ pub fn Appliance.save(edit self) {
 
 pub fn Appliance.note(edit self, code: u8, time: Seconds) { @ring.log(:note(code), time) }
 pub fn Appliance.clear(edit self, fault: Fault, time: Seconds) { @ring.log(:cleared(fault), time) }
-pub fn Appliance.raise(edit self, fault: Fault, time: Seconds) { @ring.log(:fault(fault), time) }
 
-pub fn Appliance.is_locked_out(self, fault: Fault) -> Bool {
-  @ring.tally(fault) is some(tally) and tally.spells >= 3
+pub fn Appliance.raise(edit self, fault: Fault, time: Seconds) {
+  @ring.log(:fault(fault), time)
+  @lock_if_due(fault)
+}
+
+pub fn Appliance.is_locked_out(self, fault: Fault) -> Bool { @ring.is_unresolved(lock_of(fault)) }
+
+fn Appliance.lock_if_due(edit self, fault: Fault) {
+  tally = @ring.tally(fault) else return
+  if tally.spells < 3 or @is_locked_out(fault) { return }
+  @ring.log(:fault(lock_of(fault)), tally.last_time)
+  @save()  // Otherwise pulling the plug would end it.
 }
 
 pub fn Appliance.repair(edit self, fault: Fault, note: u8, time: Seconds) {
   if @ring.is_unresolved(fault) { @clear(fault, time) }
   _ = @ring.record_repair(fault, note, time)
+  if @is_locked_out(fault) {
+    @ring.log(:cleared(lock_of(fault)), time)
+    _ = @ring.record_repair(lock_of(fault), note, time)  // This frees the lock's own tally.
+  }
+
   @save()
 }

@@ -141,3 +141,56 @@ test "only a fault's repair ends its lockout, and only spells since then begin o
     }
   }
 }
+
+test "a lockout is saved as it begins" {
+  var appliance = Appliance.start_up()
+  appliance.have_spell(24, 10)
+  appliance.have_spell(24, 30)
+  appliance.raise(24, 50)
+  appliance.restart()
+  expect appliance.is_locked_out(24)
+  expect "{appliance.ring.history()}".ends_with("00:00:50  fault 24\n  day 0 00:00:50  fault 152")
+}
+
+test "a lockout that earlier firmware read from the tally survives the update" {
+  var earlier = Ring.new()
+  for _ in 0..3 {
+    earlier.log(:fault(24), 0)
+    earlier.log(:cleared(24), 0)
+  }
+
+  Memory.places[0] = earlier.save()
+
+  var appliance = Appliance.start_up()
+  appliance.go_through(:crowd(true))
+  expect appliance.is_locked_out(24) and appliance.ring.tally(24) is none
+}
+
+test "with 15 faults and one lockout at a time, each begins at its third spell" {
+  var appliance = Appliance.start_up()
+  for _ in 0..2 {
+    for fault in u8(0)..15 {
+      for time in u32(0)..2 { appliance.have_spell(fault, time) }
+    }
+
+    for fault in u8(0)..15 {
+      expect not appliance.is_locked_out(fault)
+      appliance.have_spell(fault, 0)
+      expect appliance.is_locked_out(fault)
+      appliance.repair(fault, note: 200, time: 0)
+    }
+  }
+}
+
+test "a lockout begins and lasts when there's no tally or slot left for its own code" {
+  var appliance = Appliance.start_up()
+  appliance.go_through(:spells(0))
+  for fault in u8(1)..=15 { appliance.raise(fault, 0) }
+  appliance.raise(0, 0)
+  appliance.go_through(:noise)
+  appliance.save()
+  appliance.restart()
+  expect appliance.ring.tally(128) is none and appliance.is_locked_out(0)
+  appliance.repair(0, note: 200, time: 0)
+  expect not appliance.is_locked_out(0)
+}

@@ -27,6 +27,13 @@ pub fn make_call(edit appliance: Appliance, call: Call, time: Seconds) {
     }
   }
 
+  // It does begin then, if the fault's tally has three spells.
+  claim if call is :raise(fault)
+      and appliance.ring.tally(fault) is some(tally)
+      and tally.spells >= 3 {
+    appliance.is_locked_out(fault)
+  }
+
   match call {
     :note(code) => appliance.note(code, time)
     :raise(fault) => appliance.raise(fault, time)

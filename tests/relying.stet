@@ -23,7 +23,7 @@ fn history_of_one(event: Event, time: Seconds) -> History {
   ring.history()
 }
 
-fn is_locked_out(ring: Ring, code: u8) -> Bool {
+fn has_three_spells(ring: Ring, code: u8) -> Bool {
   claim never panics
   claim never allocates
   claim every log: List<Logged> {
@@ -33,15 +33,15 @@ fn is_locked_out(ring: Ring, code: u8) -> Bool {
   ring.tally(code) is some(tally) and tally.spells >= 3
 }
 
-// Clearing the fault first means that the repair always ends a lockout.
+// Clearing the fault first means that the repair always starts the count afresh.
 fn replace_part(edit ring: Ring, fault: u8, time: Seconds) -> Bool {
   require ring.logged < 1 << 56
   claim never panics
   claim never allocates
   claim terminates
-  claim not is_locked_out(ring, fault)
+  claim not has_three_spells(ring, fault)
   claim every other: u8 {
-    other == fault or is_locked_out(ring, other) == is_locked_out(old ring, other)
+    other == fault or has_three_spells(ring, other) == has_three_spells(old ring, other)
   }
 
   ring.log(:cleared(fault), time)
@@ -79,7 +79,7 @@ fn main() {
   Console.print(report_of(log_and_save(edit ring, :fault(1), 0)))
   Console.print(whole_report_of(ring.save()))
   Console.print("{restarted(ring).is_unresolved(1)}")
-  Console.print("{is_locked_out(ring, 1)}")
+  Console.print("{has_three_spells(ring, 1)}")
   Console.print("{replace_part(edit ring, 1, 0)}")
 
   history = history_of_one(:note(1), 0)
