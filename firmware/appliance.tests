@@ -194,3 +194,45 @@ test "a lockout begins and lasts when there's no tally or slot left for its own 
   appliance.repair(0, note: 200, time: 0)
   expect not appliance.is_locked_out(0)
 }
+
+fn locked_out_and_saved() -> Appliance {
+  var appliance = Appliance.start_up()
+  for time in [u32(10), 30, 50] { appliance.have_spell(24, time) }
+  appliance.save()
+  appliance
+}
+
+// Returns the appliance that would start if this bit went bad, and leaves the memory as it is.
+fn start_with_bad_bit(place: Place, bit: Size) -> Appliance {
+  var places = Memory.places
+  places[place][bit / 8] ^= u8(1) << (bit % 8)
+  with Memory = FakeMemory { places } { Appliance.start_up() }
+}
+
+test "a bad bit in either place doesn't undo a repair" {
+  var appliance = locked_out_and_saved()
+  appliance.repair(24, note: 200, time: 70)
+  place = each(0..2)
+  for bit in 0..8 * image_size by 7 {
+    started = start_with_bad_bit(place, bit)
+    expect started.ring.history().entries.has(:single(:note(200), 70))
+    expect started.ring.tally(24) is none and not started.is_locked_out(24)
+  }
+}
+
+test "a power cut at any byte of a repair's saving leaves the ring from before it or after it" {
+  set_time_limit(120s)
+  before = locked_out_and_saved()
+  places = Memory.places
+  var after = copy before
+  after.repair(24, note: 200, time: 70)
+  for written in 0..=2 * image_size {
+    var appliance = copy before
+    Memory.places = places
+    Memory.bytes_until_cut = written
+    appliance.repair(24, note: 200, time: 70)
+    appliance.restart()
+    expect appliance.ring.save() == after.ring.save()
+      or (written < image_size and appliance.ring.save() == before.ring.save())
+  }
+}
