@@ -236,3 +236,23 @@ test "a power cut at any byte of a repair's saving leaves the ring from before i
       or (written < image_size and appliance.ring.save() == before.ring.save())
   }
 }
+
+fn Appliance.lockouts(self) -> List<u8> {
+  List.filled_by(128, fault => u8(fault)).filter(fault => @is_locked_out(fault))
+}
+
+test "damage to one place never undoes a repair or a lockout" (
+  happenings: List<Happening>,
+  bit: u16,
+) {
+  var appliance = Appliance.start_up(), logged_by_last_repair = 0
+  for happening in happenings {
+    appliance.go_through(happening)
+    if happening is :repair(_) { logged_by_last_repair = appliance.ring.logged }
+    for place in 0..2 {
+      started = start_with_bad_bit(place, Int(bit) % (8 * image_size))
+      expect started.ring.logged >= logged_by_last_repair
+      expect started.lockouts() == appliance.lockouts()
+    }
+  }
+}
