@@ -56,7 +56,7 @@ demo/main.stet follows a dishwasher through most of a year, with named events an
 - **Partial tallies.** A tally is partial if its fault was seen before it started, or a count would have passed 4,294,967,295. The report then says "at least" and "counted from". A resolved fault can also lose its tally, so don't read a lockout from that alone. The appliance below has one that lasts.
 - **Repairs.** A repair frees its fault's place, and leaves its entries in the history. The fault is listed with "no tally", and if it comes back it's counted afresh, in a partial tally. An unresolved fault never loses its tally, and a repair doesn't clear it. So to count a fault afresh, **log `:cleared(fault)` first**, and then record the repair.
 - **Old images.** An image from before there were tallies can hold more than a ring now does. `History.read` shows all of it, as the older version did. `load` opens it too, but **can drop records that reading shows**, since the oldest make way if they no longer fit. So read or copy an old image before updated firmware saves over it. The faults that it shows count as seen, and from then on every tally is partial, and the heading says "at least". `save` writes the new format, which the older version refuses, so update the technician's reader too.
-- **Power cuts.** The package does no I/O, so you choose when to save. A half-written image is refused, so write to two places in turn. At startup, load both, keep the one with the larger `logged`, and make your next save to the *other* place, so that it can't tear your only good image. The appliance below does this. To start a new history, save the new ring to both places.
+- **Power cuts.** The package does no I/O, so you choose when to save. A half-written image is refused, so write to two places in turn. At startup, load both, keep the one with the larger `logged`, and make your next save to the *other* place, so that it can't tear your only good image. If the newer place is damaged, the appliance starts from the older, so **after a repair, or as a lockout begins, save to both,** one after the other. The appliance below does all this. To start a new history, save the new ring to both places.
 
 The format is described in image.stet, old_image.stet and core/record.stet.
 
@@ -102,6 +102,12 @@ pub fn Appliance.save(edit self) {
   @next = 1 - @next
 }
 
+// Once this returns, damage to either place can't undo what has been logged.
+fn Appliance.save_to_both(edit self) {
+  @save()
+  @save()
+}
+
 pub fn Appliance.note(edit self, code: u8, time: Seconds) { @ring.log(:note(code), time) }
 pub fn Appliance.clear(edit self, fault: Fault, time: Seconds) { @ring.log(:cleared(fault), time) }
 
@@ -116,7 +122,7 @@ fn Appliance.lock_if_due(edit self, fault: Fault) {
   tally = @ring.tally(fault) else return
   if tally.spells < 3 or @is_locked_out(fault) { return }
   @ring.log(:fault(lock_of(fault)), tally.last_time)
-  @save()  // Otherwise pulling the plug would end it.
+  @save_to_both()  // Otherwise pulling the plug would end it.
 }
 
 pub fn Appliance.repair(edit self, fault: Fault, note: u8, time: Seconds) {
@@ -127,7 +133,7 @@ pub fn Appliance.repair(edit self, fault: Fault, note: u8, time: Seconds) {
     _ = @ring.record_repair(lock_of(fault), note, time)  // This frees the lock's own tally.
   }
 
-  @save()
+  @save_to_both()
 }
 ```
 
@@ -136,6 +142,9 @@ A lockout begins at a fault's third spell, and never before. It lasts through an
 - **With more than 16 different faults, or after an old image, it can begin late or not at all.** The lock code of each fault that's locked out counts as one of those 16, so with all 16 in use, one lockout can delay the next. Spells that weren't saved before a power cut aren't counted either.
 - Each fault that can lock out needs a code that's set aside for it, and was never used for anything else. If you already use codes from 128 up, change `Fault` and `lock_of`.
 - The technician sees a lockout as an unresolved fault, such as 152 for fault 24, which is carried like any other. Its repair logs the note twice, once for each code.
+
+### Saving
+Call `save` as often as you choose. `repair` saves to both places by itself, and so does `raise` when it begins a lockout. Once either has returned, damage to one place can't undo it. A power cut before then leaves the last ring that was saved or the new one, but perhaps in just one place, until the next save. So if that happens in a repair, record it again.
 
 ## What's proved
 These hold for any events at any times, starting from a new ring, with any repairs and restarts in between. A restart means saving the ring and loading that same image. Loading an earlier image undoes all that came after it, even a repair. `history_after` in proved.stet compares the history with the full log of every event, in which a repair is its note. truth.stet defines the terms.
@@ -177,6 +186,7 @@ The proofs assume that memory doesn't run out, and that the unproved parts of St
 - **That the old format is the one that the older version wrote,** and that reading gives the answers that it gave. Five of its real images are in tests/old_images, and the plain version writes generated ones.
 - **That a program which imports the package can be released.** Its release proves again the claims that it needs, so test/importers.sh tries that from another project.
 - **That a lockout survives restarts,** and that the next one takes three spells after the repair.
+- **That damage to one place undoes no repair or lockout,** and that a power cut at any byte of a repair's saving leaves the ring from before it or after it.
 - The two-place way of saving, the order of the `unresolved` and `untallied` lists, where each field is in the image, and the size in memory.
 
 One bound is only checked at run time: `entry.event_count()` panics on a `Fold` of more than 2^56 events, which you'd have to build yourself.

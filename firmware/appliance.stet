@@ -34,6 +34,12 @@ pub fn Appliance.save(edit self) {
   @next = 1 - @next
 }
 
+// Once this returns, damage to either place can't undo what has been logged.
+fn Appliance.save_to_both(edit self) {
+  @save()
+  @save()
+}
+
 pub fn Appliance.note(edit self, code: u8, time: Seconds) { @ring.log(:note(code), time) }
 pub fn Appliance.clear(edit self, fault: Fault, time: Seconds) { @ring.log(:cleared(fault), time) }
 
@@ -48,7 +54,7 @@ fn Appliance.lock_if_due(edit self, fault: Fault) {
   tally = @ring.tally(fault) else return
   if tally.spells < 3 or @is_locked_out(fault) { return }
   @ring.log(:fault(lock_of(fault)), tally.last_time)
-  @save()  // Otherwise pulling the plug would end it.
+  @save_to_both()  // Otherwise pulling the plug would end it.
 }
 
 pub fn Appliance.repair(edit self, fault: Fault, note: u8, time: Seconds) {
@@ -59,5 +65,5 @@ pub fn Appliance.repair(edit self, fault: Fault, note: u8, time: Seconds) {
     _ = @ring.record_repair(lock_of(fault), note, time)  // This frees the lock's own tally.
   }
 
-  @save()
+  @save_to_both()
 }
