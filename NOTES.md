@@ -19,6 +19,7 @@ None.
 13. Reading an image shows every record that it holds. It refuses just what loading refuses, for the same reason, and never panics.
 14. An appliance that follows the README is never locked out before a fault's third spell. Once it is, it stays so through any other events and restarts, until that fault is cleared and repaired.
 15. Once that appliance has saved a repair or the start of a lockout, damage to either one place doesn't undo it. A power cut during that saving leaves the ring from before it or after it.
+16. No call that an appliance makes takes more stack than the README's figure, when it's measured as the README says.
 
 ## Other rules
 - The sizes are settled: an allowance of 16 faults, 16 tallies, 256 fault codes, 256 note codes and times in 32-bit seconds. A cycle of more than 8 events doesn't fold.

@@ -1,5 +1,5 @@
 # faultring
-A two-kilobyte event log for an appliance. It folds repeating sequences into counts, and carries the first record of each unresolved fault forward, so the original cause survives months of noise. It also keeps a tally of each fault, which outlasts overwriting and clearing, until you record a repair.
+A two-kilobyte event log for an appliance. It folds repeating sequences into counts, and carries the first record of each unresolved fault forward, so the original cause survives months of noise. It also keeps a tally of each fault, which outlasts overwriting and clearing, until you record a repair. The two kilobytes are the ring alone, and saving or loading it takes [several more of stack](#memory).
 
 Add it with `stet add path/to/faultring appliance/faultring`, and then:
 
@@ -146,6 +146,32 @@ A lockout begins at a fault's third spell, and never before. It lasts through an
 ### Saving
 Call `save` as often as you choose. `repair` saves to both places by itself, and so does `raise` when it begins a lockout. Once either has returned, damage to one place can't undo it. A power cut before then leaves the last ring that was saved or the new one, but perhaps in just one place, until the next save. So if that happens in a repair, record it again.
 
+## Memory
+A ring takes 2,040 bytes, and an image 2,048. The calls below use no heap, but they do use the stack. `history` and `History.read` use the heap too, and are meant for the technician's computer.
+
+| Call | Bytes of stack, at most |
+|-|-:|
+| `Ring.new`, `Ring.tally`, `Ring.is_unresolved`, `Appliance.is_locked_out` | 256 |
+| `Ring.log`, `Ring.record_repair`, `Appliance.note`, `Appliance.clear` | 768 |
+| `Ring.save` | 6,144 |
+| `Ring.load` | 8,192 |
+| `Appliance.save`, `Appliance.raise`, `Appliance.repair` | 8,192 |
+| `Appliance.start_up` | 10,240 |
+
+These are the compiler's estimates of each call's own frames, rounded up, in an optimized build for x86-64 that C calls. **They leave out:**
+- the ring itself, the image that you pass, and the room for a ring or an image that's returned, which C puts on the caller's stack. Each is 2 KB more.
+- your own frames, including those of `Memory`, and the header's C wrappers.
+- `memmove`, `memset` and whatever you run on a panic.
+- interrupts and signal handlers.
+
+Another processor, compiler version or option gives other figures. With `--min`, `Ring.load` has taken 9,200 bytes. So measure your own build, from the file that has your exports, and with your own `--target` and options. firmware/calls.stet exports each call above:
+
+```sh
+stet build firmware/calls.stet --lib c --freestanding -o tmp/calls
+grep 'own frames take' tmp/calls/calls.h
+```
+`stet release` in place of `stet build` measures the library that you ship. Add what's left out, and a margin. The header's `calls_stet_stack`, about 80 KB, has a wide one, and is what a release's checks assume.
+
 ## What's proved
 These hold for any events at any times, starting from a new ring, with any repairs and restarts in between. A restart means saving the ring and loading that same image. Loading an earlier image undoes all that came after it, even a repair. `history_after` in proved.stet compares the history with the full log of every event, in which a repair is its note. truth.stet defines the terms.
 - **Folds are exact.** After the carried records, the entries expand to exactly the latest events, in the order that they were logged. Each single event has its real time, and each fold its real first and last times. All other events are counted as overwritten.
@@ -187,6 +213,7 @@ The proofs assume that memory doesn't run out, and that the unproved parts of St
 - **That a program which imports the package can be released.** Its release proves again the claims that it needs, so test/importers.sh tries that from another project.
 - **That a lockout survives restarts,** and that the next one takes three spells after the repair.
 - **That damage to one place undoes no repair or lockout,** and that a power cut at any byte of a repair's saving leaves the ring from before it or after it.
+- **That each call's stack is within its figure.** test/stack.sh measures them as above, and fails if one outgrows the table.
 - The two-place way of saving, the order of the `unresolved` and `untallied` lists, where each field is in the image, and the size in memory.
 
 One bound is only checked at run time: `entry.event_count()` panics on a `Fold` of more than 2^56 events, which you'd have to build yourself.
