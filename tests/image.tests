@@ -138,6 +138,20 @@ test "a repair changes few bytes of the image, whichever place it frees" {
   expect List.filled_by(2048, at => Int(before[at] != after[at])).sum() <= 4 + 3 + 2 + 1 + 15 + 9
 }
 
+test "five bytes change in nearly every save, so writing only the changes saves no wear" {
+  var ring = Ring.new(), places = [ring.save(); 2], changes = [0; 2048]
+  for index in 0..2000 {
+    ring.log(:note(u8(index % 200)), u32(index))
+    image = ring.save()
+    for at, byte in image { changes[at] += Int(byte != places[index % 2][at]) }
+    places[index % 2] = image
+  }
+
+  // Those are the checksum, and the low byte of `logged`.
+  expect List.filled_by(2048, at => at).filter(at => 100 * changes[at] > 99 * 2000)
+    == [4, 5, 6, 7, 8]
+}
+
 test "saving and loading changes nothing that happens afterward" (seed: u64) {
   set_time_limit(120s)
   var steady = Ring.new(), restarted = Ring.load(Ring.new().save())
