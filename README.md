@@ -146,6 +146,8 @@ A lockout begins at a fault's third spell, and never before. It lasts through an
 ### Saving
 Call `save` as often as you choose. `repair` saves to both places by itself, and so does `raise` when it begins a lockout. Once either has returned, damage to one place can't undo it. A power cut before then leaves the last ring that was saved or the new one, but perhaps in just one place, until the next save. So if that happens in a repair, record it again.
 
+**A place's life goes by how often it's saved to.** Writing only the bytes that changed doesn't lengthen it, since five of them change in nearly every save. Two places that are each good for 100,000 writes last for 200,000 saves, which is 139 days at one a minute, or 22 years at one an hour. So choose how often to save by your memory's rating, and don't save after every retry.
+
 ## Memory
 A ring takes 2,040 bytes, and an image 2,048. The calls below use no heap, but they do use the stack. `history` and `History.read` use the heap too, and are meant for the technician's computer.
 
@@ -214,7 +216,7 @@ The proofs assume that memory doesn't run out, and that the unproved parts of St
 - **That a lockout survives restarts,** and that the next one takes three spells after the repair.
 - **That damage to one place undoes no repair or lockout,** and that a power cut at any byte of a repair's saving leaves the ring from before it or after it.
 - **That each call's stack is within its figure.** test/stack.sh measures them as above, and fails if one outgrows the table.
-- The two-place way of saving, the order of the `unresolved` and `untallied` lists, where each field is in the image, and the size in memory.
+- The two-place way of saving, the order of the `unresolved` and `untallied` lists, where each field is in the image, which bytes a save changes, and the size in memory.
 
 One bound is only checked at run time: `entry.event_count()` panics on a `Fold` of more than 2^56 events, which you'd have to build yourself.
 

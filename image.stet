@@ -1,7 +1,8 @@
 // Saves a ring as 2,048 bytes, and loads it again. Numbers are little-endian.
 //
 // The words keep their places in the circle, and the tallies keep theirs, so an event changes few
-// bytes of the image. Memory that wears out, such as an EEPROM, only needs those written.
+// bytes of the image. Writing only those is quicker, but it doesn't make an EEPROM last longer,
+// since the checksum and the low byte of `logged` change in nearly every save.
 
 part of faultring
 
