@@ -1,7 +1,7 @@
 # Notes
 
 ## Open questions
-None.
+- **Should a lock code count among the 16 different faults?** The ticket on lockouts allows one to be late with more than 16, lets codes be set aside, and leaves the rules for tallies as they are. By those rules a lock code takes a tally until its repair. So with 16 real faults in use, the first lockout is on time, but it can take the place of another fault's tally and delay that one's. The README says so.
 
 ## Rules that must always hold
 1. Expanding a folded sequence gives exactly the events that were logged, in order, and its first and last times are the real ones.

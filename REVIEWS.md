@@ -42,3 +42,6 @@ Each of these was seen, breaks no written rule, and could hurt a user. The six a
 10. **One bad bit can undo a repair.** Log and clear fault 24 three times, and save to one place. Record the repair, and save to the other. Flip a bit of the second image. It's refused, so the README's startup takes the first, which has 3 spells and no sign of the visit. Saving to both places after a repair would avoid that, and the README doesn't advise it.
 11. **Saving only the changed bytes doesn't spread the wear.** Over 2,000 notes, saved one by one to two places in turn, no byte of the tape changed more than 6 times. But the checksum's bytes and the low byte of `logged` changed in over 99% of the saves. So an EEPROM wears out about as soon as if it were written whole, which the comment at the top of image.stet doesn't suggest.
 12. **`load` and `save` take more stack than the ring's own size.** In a small importer built for C, the compiler puts the calls at about 7.5 KB and 5.6 KB, and `log` at 0.6 KB. The README gives only "two kilobytes" and "no heap", so firmware that's sized from it could overflow its stack at startup.
+
+## What the owner decided
+Findings 2, 7, 10, 11 and 12 have been dealt with. Finding 1 stands, and the README's appliance clears a fault before it repairs it. The others stand as limits.
