@@ -32,6 +32,16 @@ test "a full ring overwrites its oldest events" {
   expect history.entries[0] == :single(:note(242), 243)
 }
 
+test "a ring holds 253 events that are a week apart" {
+  var ring = Ring.new()
+  for i in u32(0)..1000 { ring.log(:note(u8(i % 200)), 600_000 * i) }
+  history = ring.history()
+  expect history.entries.size == 253 and history.overwritten == 747
+  expect history.entries.all(entry => entry is :single(_, _))
+  expect "{history}".contains("overwritten up to here)\n  day 5187 12:00:00  note 147\n")
+  expect "{history}".ends_with("\n  day 6937 12:00:00  note 199")
+}
+
 test "a fault is unresolved until it's cleared" {
   var ring = Ring.new()
   ring.log(:note(7), 0)
@@ -124,6 +134,31 @@ test "a fold that's overwritten loses its count first, and then its last repeat"
   ring.log_noise(1)
   expect ring.history().overwritten == 998
   expect ring.history().entries[..2] == [:single(:note(254), 999), :single(:note(255), 1000)]
+}
+
+test "one note an hour among retries makes a fold each hour, and flushes the history in four days" {
+  var ring = Ring.new()
+  ring.log(:note(99), 0)
+  for minute in u32(1)..=5760 {
+    ring.log(:note(1), 60 * minute)
+    ring.log(:fault(3), 60 * minute + 1)
+    ring.log(:note(2), 60 * minute + 2)
+    if minute % 60 == 0 { ring.log(:note(50), 60 * minute + 3) }
+  }
+
+  history = ring.history()
+  expect not history.entries.has(:single(:note(99), 0)) and history.entries.size == 1 + 2 * 94
+  for hour in history.entries[1..].chunks(2) {
+    expect hour is [:folded(Fold { repeats: 60, .. }), :single(:note(50), _)]
+  }
+
+  expect "{history}".contains("""
+    History, oldest first:
+      day 0 00:01:01  fault 3 (carried forward)
+      (362 events overwritten up to here)
+      day 0 02:01:00  60 x [note 1, fault 3, note 2] until day 0 03:00:02
+      day 0 03:00:03  note 50
+    """)
 }
 
 fn Ring.carried_entries(self) -> List<Entry> {

@@ -152,6 +152,32 @@ test "a lockout is saved as it begins" {
   expect "{appliance.ring.history()}".ends_with("00:00:50  fault 24\n  day 0 00:00:50  fault 152")
 }
 
+test "a repair clears a fault that's still unresolved, and then its lock code" {
+  var appliance = Appliance.start_up()
+  appliance.have_spell(24, 10)
+  appliance.have_spell(24, 30)
+  appliance.raise(24, 50)
+  appliance.repair(24, note: 200, time: 70)
+  expect appliance.lockouts().is_empty() and appliance.ring.logged == 10
+  expect "{appliance.ring.history()}" == """
+    Unresolved faults: 0
+    Faults seen: 2
+      fault 24, no tally
+      fault 152, no tally
+    History, oldest first:
+      day 0 00:00:10  fault 24
+      day 0 00:00:20  cleared 24
+      day 0 00:00:30  fault 24
+      day 0 00:00:40  cleared 24
+      day 0 00:00:50  fault 24
+      day 0 00:00:50  fault 152
+      day 0 00:01:10  cleared 24
+      day 0 00:01:10  note 200
+      day 0 00:01:10  cleared 152
+      day 0 00:01:10  note 200
+    """
+}
+
 test "a lockout that earlier firmware read from the tally survives the update" {
   var earlier = Ring.new()
   for _ in 0..3 {
@@ -164,6 +190,29 @@ test "a lockout that earlier firmware read from the tally survives the update" {
   var appliance = Appliance.start_up()
   appliance.go_through(:crowd(true))
   expect appliance.is_locked_out(24) and appliance.ring.tally(24) is none
+}
+
+const three_events: [u8] = embed "../tests/old_images/three_events.bin"
+
+test "an old image outlasts the first save, and its spells don't count toward a lockout" {
+  Memory.places[0].copy_from(three_events)
+  var appliance = Appliance.start_up()
+  expect Memory.write never called
+  appliance.save()
+  expect Memory.places[0][..] == three_events
+
+  appliance.have_spell(7, 40)
+  appliance.have_spell(7, 60)
+  expect not appliance.is_locked_out(7)
+  appliance.raise(7, 80)
+  expect appliance.is_locked_out(7)
+  expect "{appliance.ring.history()}".starts_with("""
+    Unresolved faults: 3
+      fault 24, since day 0 00:00:10
+      fault 7, since day 0 00:01:20
+      fault 135, since day 0 00:01:20
+    Faults seen: at least 3
+    """)
 }
 
 test "with 15 faults and one lockout at a time, each begins at its third spell" {
@@ -180,6 +229,28 @@ test "with 15 faults and one lockout at a time, each begins at its third spell" 
       appliance.repair(fault, note: 200, time: 0)
     }
   }
+}
+
+test "with 16 faults, a lock code takes another fault's tally and delays its lockout" {
+  var appliance = Appliance.start_up()
+  for start in [u32(0), 2000] {
+    for fault in u8(1)..=16 { appliance.have_spell(fault, start + 100 * u32(fault)) }
+  }
+
+  appliance.have_spell(1, 4000)
+  expect appliance.is_locked_out(1) and appliance.ring.tally(2) is none
+
+  appliance.repair(1, note: 200, time: 4100)
+  for time in [u32(4200), 4300] {
+    appliance.have_spell(2, time)
+    expect not appliance.is_locked_out(2)
+  }
+
+  appliance.have_spell(2, 4400)
+  expect appliance.is_locked_out(2)
+  expect "{appliance.ring.history()}".contains(
+    "\n  fault 2, at least 3 times in 3 spells, counted from day 0 01:10:00, last day 0 01:13:20\n"
+  )
 }
 
 test "a lockout begins and lasts when there's no tally or slot left for its own code" {

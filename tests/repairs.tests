@@ -134,3 +134,23 @@ test "an unresolved fault keeps its tally, until it's cleared and then repaired"
   expect appliance.record_repair(fault: 24, note: 200, time: 40)
   expect appliance.ring.tally(24) is none
 }
+
+test "clearing and repairing a fault that was carried erases when it began" {
+  var appliance = Appliance.new()
+  appliance.log(:fault(24), 10)
+  for i in u32(0)..800 { appliance.log(:note(u8(i % 200)), 100 + i) }
+  expect appliance.ring.history().entries[0] == :carried(24, 10)
+  expect appliance.ring.history().overwritten == 42
+
+  appliance.log(:cleared(24), 1000)
+  expect appliance.record_repair(fault: 24, note: 200, time: 1010)
+  expect not appliance.report().contains("day 0 00:00:10")
+  expect appliance.report().starts_with("""
+    Unresolved faults: 0
+    Faults seen: 1
+      fault 24, no tally
+    History, oldest first:
+      (46 events overwritten up to here)
+      day 0 00:02:25  note 45
+    """)
+}
