@@ -166,7 +166,7 @@ fn Records.history(self, tallies: Tallies) -> History {
   entries.append(entries_for(@tape.reader().list()))
   proof entries_keep_total(@tape.items())
 
-  overwritten = @logged - @carried.codes().size - (count_events(@tape) else never)
+  overwritten = @logged - @carried.codes().size - (@tape.count_events() else never)
   History {
     entries,
     overwritten,

@@ -247,7 +247,7 @@ fn ring_in(image: [u8]) -> Ring? {
 
   Records { tape, faults, carried, logged } = try records_in<word_count>(image)
   Ring {
-    detector: detector_after(tape),
+    detector: folding.detector_after(tape),
     tape,
     faults,
     carried,
@@ -272,8 +272,8 @@ fn records_in<n>(image: [u8]) -> Records<n>? {
   // No real count passes 2^56, and one that did might overflow at a later event.
   logged = try Size.of(image.load_le64(logged_at))
   faults = Faults.restore(image[unresolved_at..carried_codes_at])
-  surviving = carried.codes().size + try count_events(tape)
-  if surviving > logged or not agree_on_faults(faults, carried, tape) { return none }
+  surviving = carried.codes().size + try tape.count_events()
+  if surviving > logged or not carrying.agree_on_faults(faults, carried, tape) { return none }
   Records { tape, faults, carried, logged }
 }
 
@@ -343,123 +343,4 @@ fn counts_in(image: [u8], place: Size) -> Counts {
     counted_from: image.load_le32(at + 8),
     last_time: image.load_le32(at + 12),
   }
-}
-
-// The detector isn't saved, since the records say all that it knew.
-fn detector_after(tape: Tape<word_count>) -> Detector {
-  proved require has_whole_folds(tape.items())
-  spec items = tape.items()
-  claim result.follows(items)
-
-  var detector = Detector.new(), reader = tape.reader()
-  spec var done = 0
-  while reader.next() is some(item) {
-    invariant 0 <= done <= items.size and reader.remaining() == items[done..]
-    invariant detector.follows(items[..done]) and ends_unfolded(items[..done], 0)
-    decreases items.size - done
-
-    match item.meaning {
-      :event(symbol) => {
-        spec before = detector
-        finding = detector.observe(symbol)
-        proof finding_is_true(before, detector, items[..done], symbol, item.time, finding)
-        spec done += 1
-
-        // A fold whose header was overwritten can leave a long run at the oldest end. It stays
-        // unfolded.
-        if finding is not :nothing { detector.restart(none) }
-      }
-      :header(period, count) => {
-        spec done += 1
-        for _seen in 0..period {
-          invariant reader.remaining() == items[done + _seen..]
-          invariant detector.recalls_last(items[..done + _seen], _seen)
-
-          Item { meaning: :event(symbol), .. } = reader.next() else never
-          detector.remember(symbol)
-        }
-
-        spec done += period
-        fold_period: Period? = if count < max_count { period } else { none }
-        detector.restart(fold_period)
-      }
-    }
-  }
-
-  detector
-}
-
-// Returns how many events the tape holds, or none if a header isn't followed by a whole repeat.
-fn count_events<n>(tape: Tape<n>) -> Int? {
-  proved require tape.is_valid()
-  spec items = tape.items()
-  claim never panics
-  claim (result is not none) == has_whole_folds(items)
-  claim if result is some(count) { count == event_total(items) and 0 <= count < 1 << 40 }
-
-  proof size_follows_items(tape)
-  var count = 0, awaited = 0
-  spec var done = 0
-  spec var header_at = 0
-  for item in tape.reader() {
-    invariant 0 <= done <= items.size and _rest.remaining() == items[done..]
-    invariant count == event_total(items[..done]) and 0 <= count <= done << 29
-    invariant folds_are_apart(items[..done])
-    invariant awaited >= 0 and every at in 0..done { at + items[at].reach() < done + awaited }
-    invariant awaited == 0
-      or (0 <= header_at < done and header_at + items[header_at].reach() + 1 == done + awaited)
-
-    count += item.event_count()
-    if item.meaning is :header(period, _) {
-      if awaited > 0 { return none }
-      awaited = period
-      spec header_at = done
-    } else if awaited > 0 {
-      awaited -= 1
-    }
-
-    spec done += 1
-  }
-
-  if awaited == 0 { count } else { none }
-}
-
-fn agree_on_faults<n>(faults: Faults, carried: Carried, tape: Tape<n>) -> Bool {
-  claim result == faults_agree(faults, carried, tape.items())
-
-  var begun = Faults.new()
-  for _slot, code in carried.codes() {
-    invariant every other: u8 {
-      begun.is_unresolved(other) == carried.codes()[.._slot].has(other)
-    }
-
-    invariant every slot in 0.._slot { not carried.codes()[..slot].has(carried.codes()[slot]) }
-
-    if not begun.raise(code) { return false }
-  }
-
-  spec var done: List<Item> = []
-  for item in tape.reader() {
-    invariant done + _rest.remaining() == tape.items()
-    invariant every other: u8 {
-      standing(carried, done, other) is not :conflict
-        and (standing(carried, done, other) is not :absent) == begun.is_unresolved(other)
-        and (standing(carried, done, other) is :carried(_)) == carried.codes().has(other)
-    }
-
-    proof carrying.standings_go_on(carried, tape.items(), done, item)
-    spec done += [item]
-    :event(Symbol { kind, code }) = item.meaning else continue
-    if kind is :onset and not begun.raise(code) { return false }
-    if kind is :cleared {
-      if carried.codes().has(code) { return false }
-      begun.clear(code)
-    }
-  }
-
-  for code in 0..256 {
-    if begun.is_unresolved(u8(code)) and not faults.is_unresolved(u8(code)) { return false }
-  }
-
-  true
 }

@@ -57,7 +57,7 @@ fn upgraded(saved: Records<old_word_count>) -> Ring {
   tape = long_tape.shortened()
   proof size_follows_items(tape)
   Ring {
-    detector: detector_after(tape),
+    detector: folding.detector_after(tape),
     tape,
     faults: saved.faults,
     carried,

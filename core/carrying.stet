@@ -56,6 +56,47 @@ pub spec fn faults_agree(faults: Faults, carried: Carried, items: [Item]) -> Boo
   }
 }
 
+// Tests that of a tape which logging may not have written.
+pub fn agree_on_faults<n>(faults: Faults, carried: Carried, tape: Tape<n>) -> Bool {
+  claim result == faults_agree(faults, carried, tape.items())
+
+  var begun = Faults.new()
+  for _slot, code in carried.codes() {
+    invariant every other: u8 {
+      begun.is_unresolved(other) == carried.codes()[.._slot].has(other)
+    }
+
+    invariant every slot in 0.._slot { not carried.codes()[..slot].has(carried.codes()[slot]) }
+
+    if not begun.raise(code) { return false }
+  }
+
+  spec var done: List<Item> = []
+  for item in tape.reader() {
+    invariant done + _rest.remaining() == tape.items()
+    invariant every other: u8 {
+      standing(carried, done, other) is not :conflict
+        and (standing(carried, done, other) is not :absent) == begun.is_unresolved(other)
+        and (standing(carried, done, other) is :carried(_)) == carried.codes().has(other)
+    }
+
+    proof standings_go_on(carried, tape.items(), done, item)
+    spec done += [item]
+    :event(Symbol { kind, code }) = item.meaning else continue
+    if kind is :onset and not begun.raise(code) { return false }
+    if kind is :cleared {
+      if carried.codes().has(code) { return false }
+      begun.clear(code)
+    }
+  }
+
+  for code in 0..256 {
+    if begun.is_unresolved(u8(code)) and not faults.is_unresolved(u8(code)) { return false }
+  }
+
+  true
+}
+
 // A first record stays where it is, or is carried with its time. It's lost only for want of a slot.
 pub spec fn survives(before: Standing, after: Standing, carried: Carried) -> Bool {
   after == before

@@ -176,3 +176,48 @@ inline fn put_back(edit tape: Tape<word_count>, repeat: Repeat) {
     tape.push(repeat.records[index])
   }
 }
+
+// Returns the detector that goes on from these records. They say all that it knew, so it isn't
+// saved.
+pub fn detector_after(tape: Tape<word_count>) -> Detector {
+  proved require has_whole_folds(tape.items())
+  spec items = tape.items()
+  claim result.follows(items)
+
+  var detector = Detector.new(), reader = tape.reader()
+  spec var done = 0
+  while reader.next() is some(item) {
+    invariant 0 <= done <= items.size and reader.remaining() == items[done..]
+    invariant detector.follows(items[..done]) and ends_unfolded(items[..done], 0)
+    decreases items.size - done
+
+    match item.meaning {
+      :event(symbol) => {
+        spec before = detector
+        finding = detector.observe(symbol)
+        proof finding_is_true(before, detector, items[..done], symbol, item.time, finding)
+        spec done += 1
+
+        // A fold whose header was overwritten can leave a long run at the oldest end. It stays
+        // unfolded.
+        if finding is not :nothing { detector.restart(none) }
+      }
+      :header(period, count) => {
+        spec done += 1
+        for _seen in 0..period {
+          invariant reader.remaining() == items[done + _seen..]
+          invariant detector.recalls_last(items[..done + _seen], _seen)
+
+          Item { meaning: :event(symbol), .. } = reader.next() else never
+          detector.remember(symbol)
+        }
+
+        spec done += period
+        fold_period: Period? = if count < max_count { period } else { none }
+        detector.restart(fold_period)
+      }
+    }
+  }
+
+  detector
+}

@@ -2,7 +2,10 @@
 
 part proofs/tape
 
-import ./item { Item, event_total, has_symbol, items_of, one_more_item, time_after }
+import ./item {
+  Item, event_total, folds_are_apart, has_symbol, has_whole_folds, items_of, one_more_item,
+  time_after,
+}
 import ./record {
   Record, Symbol, all_read_back, are_valid, count_comes_next, ends_record, extends_count, gap_in,
   is_event, long_gap_comes_first, only_last_word_ends, read_backward, reads_backward, records_in,
@@ -282,6 +285,41 @@ simd fn any_is_event(words: [u16], symbol: Symbol) -> Bool {
   }
 
   words[at..].any(word => is_event(word, symbol))
+}
+
+// Returns how many events the tape holds, or none if a header isn't followed by a whole repeat.
+pub fn Tape.count_events(self) -> Int? {
+  proved require @is_valid()
+  spec items = @items()
+  claim never panics
+  claim (result is not none) == has_whole_folds(items)
+  claim if result is some(count) { count == event_total(items) and 0 <= count < 1 << 40 }
+
+  proof size_follows_items(self)
+  var count = 0, awaited = 0
+  spec var done = 0
+  spec var header_at = 0
+  for item in @reader() {
+    invariant 0 <= done <= items.size and _rest.remaining() == items[done..]
+    invariant count == event_total(items[..done]) and 0 <= count <= done << 29
+    invariant folds_are_apart(items[..done])
+    invariant awaited >= 0 and every at in 0..done { at + items[at].reach() < done + awaited }
+    invariant awaited == 0
+      or (0 <= header_at < done and header_at + items[header_at].reach() + 1 == done + awaited)
+
+    count += item.event_count()
+    if item.meaning is :header(period, _) {
+      if awaited > 0 { return none }
+      awaited = period
+      spec header_at = done
+    } else if awaited > 0 {
+      awaited -= 1
+    }
+
+    spec done += 1
+  }
+
+  if awaited == 0 { count } else { none }
 }
 
 // Goes through a tape, oldest first.
