@@ -58,7 +58,7 @@ demo/main.stet follows a dishwasher through most of a year, with named events an
 - **Old images.** An image from before there were tallies can hold more than a ring now does. `History.read` shows all of it, as the older version did. `load` opens it too, but **can drop records that reading shows**, since the oldest make way if they no longer fit. So read or copy an old image before updated firmware saves over it. The faults that it shows count as seen, and from then on every tally is partial, and the heading says "at least". `save` writes the new format, which the older version refuses, so update the technician's reader too.
 - **Power cuts.** The package does no I/O, so you choose when to save. A half-written image is refused, so write to two places in turn. At startup, load both, keep the one with the larger `logged`, and make your next save to the *other* place, so that it can't tear your only good image. If the newer place is damaged, the appliance starts from the older, so **after a repair, or as a lockout begins, save to both,** one after the other. The appliance below does all this. To start a new history, save the new ring to both places.
 
-REVIEWS.md has the limits that reviews have found. The format is described in image.stet, old_image.stet and core/record.stet.
+REVIEWS.md has the limits that reviews have found. The format is described in image/layout.stet and core/record.stet.
 
 bench/main.stet logs a year of events, one a second. On an x86-64 server an event took 7 ns for notes that never repeat, 13 to 28 ns in a fold, and about 60 ns with 255 faults coming and going.
 

@@ -5,8 +5,8 @@
 pub module
 
 part history
-part image
-part old_image
+part image/layout, image/spec, image/saving, image/loading, image/old
+part records
 part report
 part truth
 part proofs/expansion

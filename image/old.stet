@@ -1,18 +1,6 @@
-// Opens an image from before there were tallies. Up to `carried_count_at` it's laid out as a new
-// one is. Then come 55 zeros, and a longer tape.
+// Makes a ring from an image that was saved before there were tallies.
 
 part of faultring
-
-const old_magic = "FHR1"
-const old_version = 0
-const old_word_count = 928
-
-pub spec fn is_intact_and_old(image: [u8]) -> Bool {
-  image.size == image_size
-    and image.starts_with(old_magic)
-    and image[version_at] == old_version
-    and image.load_le32(checksum_at) == checksum_of(image)
-}
 
 // Whether the fault is unresolved, or occurs among the records.
 spec fn Records.show(self, code: u8) -> Bool {
