@@ -6,7 +6,7 @@ pub module
 
 part history
 part image/layout, image/spec, image/saving, image/loading, image/old
-part records
+part journal
 part report
 part truth
 part proofs/expansion

@@ -1,4 +1,4 @@
-// The decoder, which turns a ring's records back into what happened.
+// What happened, as a technician reads it, and the calls that give it. journal.stet makes it.
 
 part of faultring
 
@@ -66,7 +66,7 @@ pub fn Entry.expand(self, visit: fn(Event)) {
 pub fn Ring.history(self) -> History {
   claim never panics
   claim terminates
-  claim result.entries == @records().carried_as_entries() + entries_of(@tape.items())
+  claim result.entries == @journal().carried_as_entries() + entries_of(@tape.items())
   claim result.overwritten >= 0
   claim result.overwritten + result.entries.sum(entry => entry.events().size) == @logged
   claim result.recent_count() == @recent_count()
@@ -77,7 +77,7 @@ pub fn Ring.history(self) -> History {
   } by {
     entries_cover(@tape.items(), log, log.size - event_total(@tape.items()))
     carried_come_first(
-      @records().carried_as_entries(),
+      @journal().carried_as_entries(),
       entries_of(@tape.items()),
       log,
       result.overwritten,
@@ -113,7 +113,7 @@ pub fn Ring.history(self) -> History {
     tallies_are_true(self, result, log)
   }
 
-  @records().history(@tallies)
+  @journal().history(@tallies)
 }
 
 // Returns all that an image holds. For one from before there were tallies, that can be more than a
@@ -123,67 +123,27 @@ pub fn History.read(image: [u8]) -> History fails BadImage {
   claim terminates
   claim every saved: Ring {
     if is_intact(image) and saved.is_saved_in(image) and saved.logged <= 1 << 56 {
-      succeeds and saved.records().are_shown_by(result) and saved.has_tallies_of(result)
+      succeeds and saved.journal().is_shown_by(result) and saved.has_tallies_of(result)
     }
   }
 
-  claim every saved: Records<old_word_count> {
-    if is_intact_and_old(image) and saved.are_saved_in(image) and saved.logged <= 1 << 56 {
+  claim every saved: Journal<old_word_count> {
+    if is_intact_and_old(image) and has_journal(image, saved) and saved.logged <= 1 << 56 {
       succeeds
-        and saved.are_shown_by(result)
+        and saved.is_shown_by(result)
         and result.tallies.is_empty()
         and not result.is_past_known
-        and every code: u8 { result.mentions(code) == Int(saved.show(code)) }
+        and every code: u8 { result.mentions(code) == Int(saved.has_sign_of(code)) }
     }
   }
 
   ring = Ring.load(image)
-  proof matches_keep_first_times(ring.records())
+  proof same_journals_have_same_first_times(ring.journal())
   if not image.starts_with(old_magic) { return ring.history() }
 
-  records = records_in<old_word_count>(image) else fail :inconsistent
-  proof matches_keep_first_times(records)
-  records.history(tallies_after(records))
-}
-
-fn Records.history(self, tallies: Tallies) -> History {
-  proved require tallies.is_valid()
-  claim never panics
-  claim terminates
-  claim @are_shown_by(result)
-  claim result.recent_count() == event_total(@tape.items()) by { none_is_carried(@tape.items()) }
-  claim result.tallies == tallies.latest_first() and result.untallied == tallies.untallied()
-  claim result.is_past_known == tallies.is_past_known
-
-  var entries = List<Entry>()
-  for slot, code in @carried.codes() {
-    invariant entries == @carried_as_entries()[..slot]
-      and entries.sum(entry => entry.events().size) == slot
-
-    entries.push(:carried(code, @carried.times()[slot]))
-  }
-
-  entries.append(entries_for(@tape.reader().list()))
-  proof entries_keep_total(@tape.items())
-
-  overwritten = @logged - @carried.codes().size - (@tape.count_events() else never)
-  History {
-    entries,
-    overwritten,
-    unresolved: @unresolved_faults(),
-    tallies: tallies.latest_first(),
-    untallied: tallies.untallied(),
-    is_past_known: tallies.is_past_known,
-  }
-}
-
-// Whether a history has every one of these records, and counts all other events as overwritten. It
-// lists each unresolved fault once, with the time of its first record, and no other fault.
-spec fn Records.are_shown_by(self, history: History) -> Bool {
-  history.entries == @carried_as_entries() + entries_of(@tape.items())
-    and history.overwritten >= 0
-    and history.overwritten + history.entries.sum(entry => entry.events().size) == @logged
-    and every code: u8 { listed(history.unresolved, code) == @listing(code) }
+  journal = journal_in<old_word_count>(image) else fail :inconsistent
+  proof same_journals_have_same_first_times(journal)
+  journal.history(tallies_after(journal))
 }
 
 // Whether a history has this ring's tallies, latest first, and each other fault that it has seen.
@@ -200,93 +160,9 @@ pub spec fn Ring.has_tallies_of(self, history: History) -> Bool {
     }
 }
 
-spec fn Records.carried_as_entries(self) -> [Entry] {
-  range_list(0, @carried.codes().size)
-    .map(slot => Entry.carried(@carried.codes()[slot], @carried.times()[slot]))
-}
-
 // All that a list says about one fault.
 pub spec fn listed(faults: [Unresolved], code: u8) -> [Unresolved] {
   faults.filter(fault => fault.code == code)
-}
-
-spec fn listing_of(code: u8, first_time: Seconds?) -> [Unresolved] {
-  if first_time is none { [] } else { [Unresolved { code, first_time }] }
-}
-
-spec fn Records.first_time(self, code: u8) -> Seconds? {
-  standing(@carried, @tape.items(), code).time()
-}
-
-spec fn Records.listing(self, code: u8) -> [Unresolved] {
-  if @faults.is_unresolved(code) {
-    [Unresolved { code, first_time: @first_time(code) }]
-  } else {
-    []
-  }
-}
-
-fn Records.unresolved_faults(self) -> List<Unresolved> {
-  claim every code: u8 { listed(result, code) == @listing(code) }
-
-  var found = @first_records()
-  for number in 0..256 {
-    invariant every code: u8 {
-      listed(found, code)
-        == if code < number and @faults.is_unresolved(code) {
-          [Unresolved { code, first_time: @first_time(code) }]
-        } else {
-          listing_of(code, @first_time(code))
-        }
-    }
-
-    code = u8(number)
-    prove found.any(fault => fault.code == code) == (listed(found, code).size > 0)
-    if @faults.is_unresolved(code) and not found.any(fault => fault.code == code) {
-      found.push(Unresolved { code, first_time: none })
-    }
-  }
-
-  found
-}
-
-fn Records.first_records(self) -> List<Unresolved> {
-  claim every code: u8 { listed(result, code) == listing_of(code, @first_time(code)) }
-
-  var found = List<Unresolved>()
-  for slot, code in @carried.codes() {
-    invariant every other: u8 {
-      listed(found, other)
-        == if @carried.codes()[..slot].has(other) {
-          listing_of(other, @carried.time_of(other))
-        } else {
-          []
-        }
-    }
-
-    prove not @carried.codes()[..slot].has(code)
-      and @carried.time_of(code) == @carried.times()[slot]
-    found.push(Unresolved { code, first_time: @carried.times()[slot] })
-  }
-
-  spec var done: List<Item> = []
-  for item in @tape.reader() {
-    invariant done + _rest.remaining() == @tape.items()
-    invariant every other: u8 {
-      listed(found, other) == listing_of(other, standing(@carried, done, other).time())
-    }
-
-    proof carrying.standings_go_on(@carried, @tape.items(), done, item)
-    spec done += [item]
-    :event(Symbol { kind, code }) = item.meaning else continue
-    if kind is :onset { found.push(Unresolved { code, first_time: item.time }) }
-    if kind is :cleared {
-      proof others_stay_listed(found, code)
-      found.retain(fault => fault.code != code)
-    }
-  }
-
-  found
 }
 
 fn entries_for(items: [Item]) -> List<Entry> {

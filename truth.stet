@@ -134,22 +134,7 @@ pub spec fn History.tallies_faults_of(self, log: [Logged]) -> Bool {
 pub spec fn Ring.has_logged(self, log: [Logged]) -> Bool {
   opaque
 
-  @records().have_logged(log) and tallies_follow(@tallies, log)
-}
-
-spec fn Records.have_logged(self, log: [Logged]) -> Bool {
-  from = log.size - event_total(@tape.items())
-  @logged == log.size
-    and tell(@tape.items(), log, from)
-    and began_in_order(@carried.codes(), log, from)
-    and every code: u8 {
-      knows_fault(
-        log,
-        code,
-        @faults.is_unresolved(code),
-        standing(@carried, @tape.items(), code).time(),
-      )
-    }
+  @journal().has_logged(log) and tallies_follow(@tallies, log)
 }
 
 pub proof fn faults_follow_log(ring: Ring, log: [Logged]) {

@@ -33,10 +33,10 @@ pub fn Ring.load(image: [u8]) -> Ring fails BadImage {
   }
 
   // An old image opens too, and what was true of its records stays true.
-  claim every saved: Records<old_word_count> {
-    if is_intact_and_old(image) and saved.are_saved_in(image) and saved.logged <= 1 << 56 {
+  claim every saved: Journal<old_word_count> {
+    if is_intact_and_old(image) and has_journal(image, saved) and saved.logged <= 1 << 56 {
       succeeds and result.comes_from(saved) and every log: List<Logged> {
-        if saved.have_logged(log) { result.has_logged(log) }
+        if saved.has_logged(log) { result.has_logged(log) }
       }
     }
   }
@@ -48,7 +48,7 @@ pub fn Ring.load(image: [u8]) -> Ring fails BadImage {
   if image[version_at] != if is_old { old_version } else { version } { fail :inconsistent }
 
   if is_old {
-    return upgraded(records_in<old_word_count>(image) else fail :inconsistent)
+    return upgraded(journal_in<old_word_count>(image) else fail :inconsistent)
   }
 
   ring_in(image) else fail :inconsistent
@@ -64,7 +64,7 @@ fn ring_in(image: [u8]) -> Ring? {
     }
   }
 
-  Records { tape, faults, carried, logged } = try records_in<word_count>(image)
+  Journal { tape, faults, carried, logged } = try journal_in<word_count>(image)
   Ring {
     detector: folding.detector_after(tape),
     tape,
@@ -75,12 +75,12 @@ fn ring_in(image: [u8]) -> Ring? {
   }
 }
 
-fn records_in<n>(image: [u8]) -> Records<n>? {
+fn journal_in<n>(image: [u8]) -> Journal<n>? {
   require image.size == image_size
-  claim if result is some(records) { records.are_saved_in(image) and records.logged <= 1 << 56 }
-  claim every saved: Records<n> {
-    if saved.are_saved_in(image) and saved.logged <= 1 << 56 {
-      result is some(records) and records.match_with(saved)
+  claim if result is some(journal) { has_journal(image, journal) and journal.logged <= 1 << 56 }
+  claim every saved: Journal<n> {
+    if has_journal(image, saved) and saved.logged <= 1 << 56 {
+      result is some(journal) and journal.is_same_as(saved)
     }
   }
 
@@ -93,13 +93,13 @@ fn records_in<n>(image: [u8]) -> Records<n>? {
   faults = Faults.restore(image[unresolved_at..carried_codes_at])
   surviving = carried.codes().size + try tape.count_events()
   if surviving > logged or not carrying.agree_on_faults(faults, carried, tape) { return none }
-  Records { tape, faults, carried, logged }
+  Journal { tape, faults, carried, logged }
 }
 
 fn words_in<n>(image: [u8]) -> [u16; n] {
   require image.size == image_size
   claim has_words(image, result)
-  claim every saved: Records<n> {
+  claim every saved: Journal<n> {
     if has_words(image, saved.tape.words) { result == saved.tape.words }
   }
 

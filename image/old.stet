@@ -2,15 +2,8 @@
 
 part of faultring
 
-// Whether the fault is unresolved, or occurs among the records.
-spec fn Records.show(self, code: u8) -> Bool {
-  @faults.is_unresolved(code)
-    or has_symbol(@tape.items(), Symbol { kind: :onset, code })
-    or has_symbol(@tape.items(), Symbol { kind: :recurrence, code })
-}
-
 // Whether this has the latest of an old image's records, its first records and its faults.
-spec fn Ring.comes_from(self, saved: Records<old_word_count>) -> Bool {
+spec fn Ring.comes_from(self, saved: Journal<old_word_count>) -> Bool {
   items = saved.tape.items()
   @logged == saved.logged
     and not @is_past_known()
@@ -24,16 +17,16 @@ spec fn Ring.comes_from(self, saved: Records<old_word_count>) -> Bool {
           standing(@carried, @tape.items(), code),
           @carried,
         )
-        and @has_seen(code) == saved.show(code)
+        and @has_seen(code) == saved.has_sign_of(code)
         and @tally(code) is none
     }
 }
 
-fn upgraded(saved: Records<old_word_count>) -> Ring {
+fn upgraded(saved: Journal<old_word_count>) -> Ring {
   claim never panics
   claim result.comes_from(saved)
   claim every log: List<Logged> {
-    if saved.have_logged(log) { result.has_logged(log) }
+    if saved.has_logged(log) { result.has_logged(log) }
   } by {
     upgrading_stays_true(saved, result, log)
   }
@@ -56,14 +49,14 @@ fn upgraded(saved: Records<old_word_count>) -> Ring {
 
 // Nothing is tallied, but each fault that the image shows has been seen, even if its records are
 // about to be overwritten. A clearing doesn't show one, as it doesn't in a new ring.
-fn tallies_after(saved: Records<old_word_count>) -> Tallies {
+fn tallies_after(saved: Journal<old_word_count>) -> Tallies {
   claim result.is_valid() and result.size == 0 and not result.is_past_known
-  claim every code: u8 { result.has_seen(code) == saved.show(code) }
+  claim every code: u8 { result.has_seen(code) == saved.has_sign_of(code) }
 
   var found = Tallies.new(is_past_known: false)
   for number in 0..256 {
     invariant every other: u8 {
-      found.has_seen(other) == (other < number and saved.show(other))
+      found.has_seen(other) == (other < number and saved.has_sign_of(other))
     }
 
     code = u8(number)

@@ -18,18 +18,18 @@ pub spec fn is_intact_and_old(image: [u8]) -> Bool {
 }
 
 pub spec fn Ring.is_saved_in(self, image: [u8]) -> Bool {
-  @records().are_saved_in(image) and has_tallies(image, @tallies)
+  has_journal(image, @journal()) and has_tallies(image, @tallies)
 }
 
-spec fn Records.are_saved_in(self, image: [u8]) -> Bool {
+spec fn has_journal<n>(image: [u8], journal: Journal<n>) -> Bool {
   image.size == image_size
-    and image.load_le64(logged_at) == @logged
-    and image.load_le32(start_time_at) == @tape.start_time
-    and image.load_le16(start_at) == @tape.start
-    and image.load_le16(size_at) == @tape.size
-    and image[unresolved_at..carried_codes_at] == @faults.unresolved
-    and has_carried(image, @carried)
-    and has_words(image, @tape.words)
+    and image.load_le64(logged_at) == journal.logged
+    and image.load_le32(start_time_at) == journal.tape.start_time
+    and image.load_le16(start_at) == journal.tape.start
+    and image.load_le16(size_at) == journal.tape.size
+    and image[unresolved_at..carried_codes_at] == journal.faults.unresolved
+    and has_carried(image, journal.carried)
+    and has_words(image, journal.tape.words)
 }
 
 spec fn has_carried(image: [u8], carried: Carried) -> Bool {
@@ -54,4 +54,22 @@ spec fn has_tallies(image: [u8], tallies: Tallies) -> Bool {
 spec fn has_words<n>(image: [u8], words: [u16; n]) -> Bool {
   image.size == image_size
     and every index in 0..n { image.load_le16(words_at<n>() + 2 * index) == words[index] }
+}
+
+// This leaves out the detector, and whatever is in a slot that's free.
+pub spec fn Ring.has_contents_of(self, other: Ring) -> Bool {
+  @journal().is_same_as(other.journal()) and identical(@tallies, other.tallies)
+}
+
+pub proof fn contents_say_all(ring: Ring, other: Ring) {
+  require ring.has_contents_of(other)
+  claim ring.history().entries == other.history().entries
+  claim every code: u8 {
+    ring.first_time(code) == other.first_time(code)
+      and ring.is_unresolved(code) == other.is_unresolved(code)
+      and ring.tally(code) == other.tally(code)
+      and ring.has_seen(code) == other.has_seen(code)
+  }
+
+  claim every log: List<Logged> { ring.has_logged(log) == other.has_logged(log) }
 }

@@ -90,7 +90,7 @@ proof fn none_is_carried(items: [Item]) {
 
 proof fn carried_are_true(ring: Ring, history: History, log: [Logged]) {
   require ring.has_logged(log),
-    history.entries == ring.records().carried_as_entries() + entries_of(ring.tape.items())
+    history.entries == ring.journal().carried_as_entries() + entries_of(ring.tape.items())
   require history.overwritten + surviving_total(ring.carried, ring.tape.items()) == log.size
   claim history.carries_from(log)
 

@@ -62,10 +62,10 @@ proof fn others_stay_listed(faults: [Unresolved], code: u8) {
   }
 }
 
-proof fn matches_keep_first_times<n>(records: Records<n>) {
-  claim every saved: Records<n> {
-    if records.match_with(saved) {
-      every code: u8 { saved.first_time(code) == records.first_time(code) }
+proof fn same_journals_have_same_first_times<n>(journal: Journal<n>) {
+  claim every saved: Journal<n> {
+    if journal.is_same_as(saved) {
+      every code: u8 { saved.first_time(code) == journal.first_time(code) }
     }
   }
 }
