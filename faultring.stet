@@ -42,30 +42,24 @@ pub type Seconds = u32
 pub type Tally = tallies.Tally
 
 pub type Ring {
-  tape: Tape<word_count>,
-  faults: Faults,
-  carried: Carried,
+  journal: Journal<word_count>,
   tallies: Tallies,
   detector: Detector,
   pub readonly logged: Int,  // how many events have ever been logged
 }
   // These hold for a ring that was loaded too, whatever its image was.
-  claim @tape.is_valid() and not @tape.is_overfull() and has_whole_folds(@tape.items())
-  claim @detector.follows(@tape.items())
-  claim faults_agree(@faults, @carried, @tape.items())
-  claim surviving_total(@carried, @tape.items()) <= @logged
+  claim @detector.follows(@journal.tape.items())
+  claim @journal.surviving_count() <= @logged
   claim @tallies.is_valid()
 
 // The time of this fault's first record since it was last cleared, if the ring still has it. This
 // is the time that `history` gives.
-pub spec fn Ring.first_time(self, code: u8) -> Seconds? {
-  standing(@carried, @tape.items(), code).time()
-}
+pub spec fn Ring.first_time(self, code: u8) -> Seconds? { @journal.first_time(code) }
 
-pub spec fn Ring.unresolved_count(self) -> Int { @faults.count_below(256) }
+pub spec fn Ring.unresolved_count(self) -> Int { @journal.faults.count_below(256) }
 
 // How many of the latest events the ring has, leaving out those that are carried.
-pub spec fn Ring.recent_count(self) -> Int { event_total(@tape.items()) }
+pub spec fn Ring.recent_count(self) -> Int { event_total(@journal.tape.items()) }
 
 pub spec fn Ring.has_seen(self, code: u8) -> Bool { @tallies.has_seen(code) }
 pub spec fn Ring.is_past_known(self) -> Bool { @tallies.is_past_known }
@@ -75,9 +69,7 @@ pub fn Ring.new() -> Ring {
   claim result.has_logged([]) and result.is_past_known()
 
   Ring {
-    tape: Tape.new(),
-    faults: Faults.new(),
-    carried: Carried.new(),
+    journal: Journal { tape: Tape.new(), faults: Faults.new(), carried: Carried.new() },
     tallies: Tallies.new(),
     detector: Detector.new(),
     logged: 0,
@@ -108,15 +100,17 @@ pub fn Ring.log(edit self, event: Event, time: Seconds) {
       @first_time(code) == time
     } else {
       @first_time(code) == (old self).first_time(code)
-        or (@first_time(code) is none and @carried.is_full() and @unresolved_count() > allowance)
+        or (@first_time(code) is none
+          and @journal.carried.is_full()
+          and @unresolved_count() > allowance)
     }
   }
 
   // A record that's being carried stays, with its time, unless this event clears its fault.
   claim every code: u8 {
     every first_time: Seconds {
-      if (old @carried).holds(code, first_time) and event != :cleared(code) {
-        @carried.holds(code, first_time)
+      if (old self).journal.carried.holds(code, first_time) and event != :cleared(code) {
+        @journal.carried.holds(code, first_time)
       }
     }
   }
@@ -134,7 +128,7 @@ pub fn Ring.log(edit self, event: Event, time: Seconds) {
     @tallies,
     Logged { event, time },
     event is :fault(code) and not (old self).is_unresolved(code),
-    @faults,
+    @journal.faults,
   )
 
   // An unresolved fault keeps its tally, and a fault that was seen is never forgotten.
@@ -148,17 +142,20 @@ pub fn Ring.log(edit self, event: Event, time: Seconds) {
     @has_seen(code) == (event == :fault(code) or (old self).has_seen(code))
   }
 
-  symbol = track_faults(edit @faults, edit @carried, event)
-  if event is :fault(code) { @tallies.add(code, time, symbol.kind is :onset, @faults) }
-  folding.append(edit @tape, edit @detector, symbol, time)
-  spec step = Appended { symbol, time, carried: @carried, items: @tape.items() }
+  symbol = track_faults(edit @journal.faults, edit @journal.carried, event)
+  if event is :fault(code) {
+    @tallies.add(code, time, symbol.kind is :onset, @journal.faults)
+  }
+
+  folding.append(edit @journal.tape, edit @detector, symbol, time)
+  spec step = Appended { symbol, time, carried: @journal.carried, items: @journal.tape.items() }
   proof appending_keeps_standing(old self, step)
 
   @logged = @logged.checked_add(1) else count_is_full()
-  carrying.overwrite_oldest(edit @tape, edit @carried)
+  carrying.overwrite_oldest(edit @journal.tape, edit @journal.carried)
   proof {
-    overwriting_keeps_newest(step, @tape, @carried, @detector)
-    carrying.full_slots_are_outnumbered(@faults, @carried, @tape.items())
+    overwriting_keeps_newest(step, @journal.tape, @journal.carried, @detector)
+    carrying.full_slots_are_outnumbered(@journal.faults, @journal.carried, @journal.tape.items())
     logging_stays_true(old self, step, self)
   }
 }
@@ -213,12 +210,16 @@ pub fn Ring.record_repair(edit self, fault: u8, note: u8, time: Seconds) -> Bool
 
   claim every code: u8 {
     @first_time(code) == (old self).first_time(code)
-      or (@first_time(code) is none and @carried.is_full() and @unresolved_count() > allowance)
+      or (@first_time(code) is none
+        and @journal.carried.is_full()
+        and @unresolved_count() > allowance)
   }
 
   claim every code: u8 {
     every first_time: Seconds {
-      if (old @carried).holds(code, first_time) { @carried.holds(code, first_time) }
+      if (old self).journal.carried.holds(code, first_time) {
+        @journal.carried.holds(code, first_time)
+      }
     }
   }
 
@@ -247,7 +248,7 @@ pub fn Ring.record_repair(edit self, fault: u8, note: u8, time: Seconds) -> Bool
 }
 
 // Returns whether this fault has been logged since it was last cleared.
-pub fn Ring.is_unresolved(self, code: u8) -> Bool { @faults.is_unresolved(code) }
+pub fn Ring.is_unresolved(self, code: u8) -> Bool { @journal.faults.is_unresolved(code) }
 
 // Returns none if this fault was never logged, has no place among the 16 tallies, or hasn't come
 // back since a repair dropped its tally.

@@ -2,7 +2,7 @@ import bytes
 
 // Logs notes that never fold, a second apart.
 fn Ring.log_noise(edit self, count: Size) {
-  for _ in 0..count { @log(:note(u8(@logged % 251)), @tape.end_time +% 1) }
+  for _ in 0..count { @log(:note(u8(@logged % 251)), @journal.tape.end_time +% 1) }
 }
 
 test "a new ring has no history" {
@@ -56,7 +56,7 @@ test "a fault is unresolved until it's cleared" {
 // Logs a sequence over and over, with the same gap before each event.
 fn Ring.log_repeats(edit self, sequence: [Event], repeats: Size, gap: Seconds = 1) {
   for _ in 0..repeats {
-    for event in sequence { @log(event, @tape.end_time +% gap) }
+    for event in sequence { @log(event, @journal.tape.end_time +% gap) }
   }
 }
 
@@ -108,10 +108,10 @@ test "a full count is followed by a new fold, and no repeat is lost" {
   ring.log_repeats([:note(1)], 12)
 
   // This stands in for 67 million more.
-  last = ring.tape.pop()
-  header = ring.tape.pop()
-  ring.tape.push(Record { ..header, count: max_count - 1 })
-  ring.tape.push(last)
+  last = ring.journal.tape.pop()
+  header = ring.journal.tape.pop()
+  ring.journal.tape.push(Record { ..header, count: max_count - 1 })
+  ring.journal.tape.push(last)
   ring.logged = max_count
 
   is_reloaded = each(false, true)

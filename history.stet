@@ -66,19 +66,19 @@ pub fn Entry.expand(self, visit: fn(Event)) {
 pub fn Ring.history(self) -> History {
   claim never panics
   claim terminates
-  claim result.entries == @journal().carried_as_entries() + entries_of(@tape.items())
-  claim result.overwritten >= 0
-  claim result.overwritten + result.entries.sum(entry => entry.events().size) == @logged
+
+  // Every record is shown, and each unresolved fault is listed once, with its first record's time.
+  claim @journal.is_shown_by(result, @logged)
   claim result.recent_count() == @recent_count()
 
   // Every fold expands to exactly the events that were logged, between the real times.
   claim every log: List<Logged> {
     if @has_logged(log) { result.is_end_of(log) }
   } by {
-    entries_cover(@tape.items(), log, log.size - event_total(@tape.items()))
+    entries_cover(@journal.tape.items(), log, log.size - event_total(@journal.tape.items()))
     carried_come_first(
-      @journal().carried_as_entries(),
-      entries_of(@tape.items()),
+      @journal.carried_as_entries(),
+      entries_of(@journal.tape.items()),
       log,
       result.overwritten,
     )
@@ -91,16 +91,7 @@ pub fn Ring.history(self) -> History {
     carried_are_true(self, result, log)
   }
 
-  // Each unresolved fault is listed once, with the time of its first record, and no other fault is.
-  claim every code: u8 {
-    listed(result.unresolved, code)
-      == if @is_unresolved(code) {
-        [Unresolved { code, first_time: @first_time(code) }]
-      } else {
-        []
-      }
-  }
-
+  // The unresolved faults are those of the full log, and so are the times when they began.
   claim every log: List<Logged> {
     if @has_logged(log) { result.lists_faults_of(log) }
   }
@@ -113,7 +104,7 @@ pub fn Ring.history(self) -> History {
     tallies_are_true(self, result, log)
   }
 
-  @journal().history(@tallies)
+  @journal.history(@logged, @tallies)
 }
 
 // Returns all that an image holds. For one from before there were tallies, that can be more than a
@@ -123,27 +114,29 @@ pub fn History.read(image: [u8]) -> History fails BadImage {
   claim terminates
   claim every saved: Ring {
     if is_intact(image) and saved.is_saved_in(image) and saved.logged <= 1 << 56 {
-      succeeds and saved.journal().is_shown_by(result) and saved.has_tallies_of(result)
+      succeeds and saved.journal.is_shown_by(result, saved.logged) and saved.has_tallies_of(result)
     }
   }
 
-  claim every saved: Journal<old_word_count> {
-    if is_intact_and_old(image) and has_journal(image, saved) and saved.logged <= 1 << 56 {
+  claim every saved: OldRing {
+    if is_intact_and_old(image) and saved.is_saved_in(image) and saved.logged <= 1 << 56 {
       succeeds
-        and saved.is_shown_by(result)
+        and saved.journal.is_shown_by(result, saved.logged)
         and result.tallies.is_empty()
         and not result.is_past_known
-        and every code: u8 { result.mentions(code) == Int(saved.has_sign_of(code)) }
+        and every code: u8 {
+          result.mentions(code) == Int(saved.journal.has_sign_of(code))
+        }
     }
   }
 
   ring = Ring.load(image)
-  proof same_journals_have_same_first_times(ring.journal())
+  proof same_journals_have_same_first_times(ring.journal)
   if not image.starts_with(old_magic) { return ring.history() }
 
-  journal = journal_in<old_word_count>(image) else fail :inconsistent
-  proof same_journals_have_same_first_times(journal)
-  journal.history(tallies_after(journal))
+  old_ring = old_ring_in(image) else fail :inconsistent
+  proof same_journals_have_same_first_times(old_ring.journal)
+  old_ring.journal.history(old_ring.logged, tallies_after(old_ring))
 }
 
 // Whether a history has this ring's tallies, latest first, and each other fault that it has seen.

@@ -5,14 +5,12 @@ part of faultring
 
 // The latest records on a tape of n words, the first records that were carried off it, and which
 // faults are unresolved.
-type Journal<n> { tape: Tape<n>, faults: Faults, carried: Carried, logged: Int }
+type Journal<n> { tape: Tape<n>, faults: Faults, carried: Carried }
   claim @tape.is_valid() and @tape.size <= n - spare_words and has_whole_folds(@tape.items())
   claim faults_agree(@faults, @carried, @tape.items())
-  claim surviving_total(@carried, @tape.items()) <= @logged
 
-fn Ring.journal(self) -> Journal<word_count> {
-  Journal { tape: @tape, faults: @faults, carried: @carried, logged: @logged }
-}
+// How many events this still has, whether they're carried, folded or single.
+spec fn Journal.surviving_count(self) -> Int { surviving_total(@carried, @tape.items()) }
 
 spec fn Journal.first_time(self, code: u8) -> Seconds? {
   standing(@carried, @tape.items(), code).time()
@@ -28,7 +26,6 @@ spec fn Journal.has_sign_of(self, code: u8) -> Bool {
 spec fn Journal.is_same_as<n>(self, other: Journal<n>) -> Bool {
   identical(@tape, other.tape)
     and identical(@faults, other.faults)
-    and @logged == other.logged
     and @carried.codes() == other.carried.codes()
     and @carried.times() == other.carried.times()
 }
@@ -36,8 +33,7 @@ spec fn Journal.is_same_as<n>(self, other: Journal<n>) -> Bool {
 // Whether these are the records of this full log.
 spec fn Journal.has_logged(self, log: [Logged]) -> Bool {
   from = log.size - event_total(@tape.items())
-  @logged == log.size
-    and tell(@tape.items(), log, from)
+  tell(@tape.items(), log, from)
     and began_in_order(@carried.codes(), log, from)
     and every code: u8 {
       knows_fault(
@@ -64,18 +60,19 @@ spec fn Journal.listing(self, code: u8) -> [Unresolved] {
 
 // Whether a history has every one of these records, and counts all other events as overwritten. It
 // lists each unresolved fault once, with the time of its first record, and no other fault.
-spec fn Journal.is_shown_by(self, history: History) -> Bool {
+spec fn Journal.is_shown_by(self, history: History, logged: Int) -> Bool {
   history.entries == @carried_as_entries() + entries_of(@tape.items())
     and history.overwritten >= 0
-    and history.overwritten + history.entries.sum(entry => entry.events().size) == @logged
+    and history.overwritten + history.entries.sum(entry => entry.events().size) == logged
     and every code: u8 { listed(history.unresolved, code) == @listing(code) }
 }
 
-fn Journal.history(self, tallies: Tallies) -> History {
-  proved require tallies.is_valid()
+// `logged` counts every event that was ever logged.
+fn Journal.history(self, logged: Int, tallies: Tallies) -> History {
+  proved require @surviving_count() <= logged, tallies.is_valid()
   claim never panics
   claim terminates
-  claim @is_shown_by(result)
+  claim @is_shown_by(result, logged)
   claim result.recent_count() == event_total(@tape.items()) by { none_is_carried(@tape.items()) }
   claim result.tallies == tallies.latest_first() and result.untallied == tallies.untallied()
   claim result.is_past_known == tallies.is_past_known
@@ -91,7 +88,7 @@ fn Journal.history(self, tallies: Tallies) -> History {
   entries.append(entries_for(@tape.reader().list()))
   proof entries_keep_total(@tape.items())
 
-  overwritten = @logged - @carried.codes().size - (@tape.count_events() else never)
+  overwritten = logged - @carried.codes().size - (@tape.count_events() else never)
   History {
     entries,
     overwritten,

@@ -134,7 +134,7 @@ pub spec fn History.tallies_faults_of(self, log: [Logged]) -> Bool {
 pub spec fn Ring.has_logged(self, log: [Logged]) -> Bool {
   opaque
 
-  @journal().has_logged(log) and tallies_follow(@tallies, log)
+  @logged == log.size and @journal.has_logged(log) and tallies_follow(@tallies, log)
 }
 
 pub proof fn faults_follow_log(ring: Ring, log: [Logged]) {

@@ -33,8 +33,8 @@ pub fn Ring.load(image: [u8]) -> Ring fails BadImage {
   }
 
   // An old image opens too, and what was true of its records stays true.
-  claim every saved: Journal<old_word_count> {
-    if is_intact_and_old(image) and has_journal(image, saved) and saved.logged <= 1 << 56 {
+  claim every saved: OldRing {
+    if is_intact_and_old(image) and saved.is_saved_in(image) and saved.logged <= 1 << 56 {
       succeeds and result.comes_from(saved) and every log: List<Logged> {
         if saved.has_logged(log) { result.has_logged(log) }
       }
@@ -47,9 +47,7 @@ pub fn Ring.load(image: [u8]) -> Ring fails BadImage {
   if image.load_le32(checksum_at) != checksum_of(image) { fail :bad_checksum }
   if image[version_at] != if is_old { old_version } else { version } { fail :inconsistent }
 
-  if is_old {
-    return upgraded(journal_in<old_word_count>(image) else fail :inconsistent)
-  }
+  if is_old { return upgraded(old_ring_in(image) else fail :inconsistent) }
 
   ring_in(image) else fail :inconsistent
 }
@@ -64,23 +62,40 @@ fn ring_in(image: [u8]) -> Ring? {
     }
   }
 
-  Journal { tape, faults, carried, logged } = try journal_in<word_count>(image)
+  (journal, logged) = try journal_in<word_count>(image)
   Ring {
-    detector: folding.detector_after(tape),
-    tape,
-    faults,
-    carried,
+    detector: folding.detector_after(journal.tape),
+    journal,
     tallies: try tallies_in(image),
     logged,
   }
 }
 
-fn journal_in<n>(image: [u8]) -> Journal<n>? {
+fn old_ring_in(image: [u8]) -> OldRing? {
   require image.size == image_size
-  claim if result is some(journal) { has_journal(image, journal) and journal.logged <= 1 << 56 }
+  claim if result is some(ring) { ring.is_saved_in(image) and ring.logged <= 1 << 56 }
+  claim every saved: OldRing {
+    if saved.is_saved_in(image) and saved.logged <= 1 << 56 {
+      result is some(ring) and ring.journal.is_same_as(saved.journal)
+    }
+  }
+
+  (journal, logged) = try journal_in<old_word_count>(image)
+  OldRing { journal, logged }
+}
+
+// Returns what both versions save, which is a journal and how many events were ever logged.
+fn journal_in<n>(image: [u8]) -> (Journal<n>, Int)? {
+  require image.size == image_size
+  claim if result is some((journal, logged)) {
+    has_journal(image, journal)
+      and logged == logged_in(image)
+      and journal.surviving_count() <= logged <= 1 << 56
+  }
+
   claim every saved: Journal<n> {
-    if has_journal(image, saved) and saved.logged <= 1 << 56 {
-      result is some(journal) and journal.is_same_as(saved)
+    if has_journal(image, saved) and saved.surviving_count() <= logged_in(image) <= 1 << 56 {
+      result is some((journal, _)) and journal.is_same_as(saved)
     }
   }
 
@@ -93,7 +108,7 @@ fn journal_in<n>(image: [u8]) -> Journal<n>? {
   faults = Faults.restore(image[unresolved_at..carried_codes_at])
   surviving = carried.codes().size + try tape.count_events()
   if surviving > logged or not carrying.agree_on_faults(faults, carried, tape) { return none }
-  Journal { tape, faults, carried, logged }
+  (Journal { tape, faults, carried }, logged)
 }
 
 fn words_in<n>(image: [u8]) -> [u16; n] {

@@ -2,27 +2,35 @@
 
 part of faultring
 
+// What that version saved. Its tape is longer than a ring's, so it can hold more.
+type OldRing { journal: Journal<old_word_count>, logged: Int }
+  claim @journal.surviving_count() <= @logged
+
+spec fn OldRing.has_logged(self, log: [Logged]) -> Bool {
+  @logged == log.size and @journal.has_logged(log)
+}
+
 // Whether this has the latest of an old image's records, its first records and its faults.
-spec fn Ring.comes_from(self, saved: Journal<old_word_count>) -> Bool {
-  items = saved.tape.items()
+spec fn Ring.comes_from(self, saved: OldRing) -> Bool {
+  items = saved.journal.tape.items()
   @logged == saved.logged
     and not @is_past_known()
-    and carrying.is_end_of(@tape.items(), items)
-    and (@tape.items() == items or @tape.size >= capacity - 2)
+    and carrying.is_end_of(@journal.tape.items(), items)
+    and (@journal.tape.items() == items or @journal.tape.size >= capacity - 2)
     and @recent_count() >= min(event_total(items), 252)
     and every code: u8 {
-      @is_unresolved(code) == saved.faults.is_unresolved(code)
+      @is_unresolved(code) == saved.journal.faults.is_unresolved(code)
         and carrying.survives(
-          standing(saved.carried, items, code),
-          standing(@carried, @tape.items(), code),
-          @carried,
+          standing(saved.journal.carried, items, code),
+          standing(@journal.carried, @journal.tape.items(), code),
+          @journal.carried,
         )
-        and @has_seen(code) == saved.has_sign_of(code)
+        and @has_seen(code) == saved.journal.has_sign_of(code)
         and @tally(code) is none
     }
 }
 
-fn upgraded(saved: Journal<old_word_count>) -> Ring {
+fn upgraded(saved: OldRing) -> Ring {
   claim never panics
   claim result.comes_from(saved)
   claim every log: List<Logged> {
@@ -32,16 +40,14 @@ fn upgraded(saved: Journal<old_word_count>) -> Ring {
   }
 
   // This is done on the long tape, since whether a record is carried depends on all that follow it.
-  var long_tape = saved.tape, carried = saved.carried
+  var long_tape = saved.journal.tape, carried = saved.journal.carried
   carrying.overwrite_oldest(edit long_tape, edit carried)
 
   tape = long_tape.shortened()
   proof size_follows_items(tape)
   Ring {
     detector: folding.detector_after(tape),
-    tape,
-    faults: saved.faults,
-    carried,
+    journal: Journal { tape, faults: saved.journal.faults, carried },
     tallies: tallies_after(saved),
     logged: saved.logged,
   }
@@ -49,20 +55,20 @@ fn upgraded(saved: Journal<old_word_count>) -> Ring {
 
 // Nothing is tallied, but each fault that the image shows has been seen, even if its records are
 // about to be overwritten. A clearing doesn't show one, as it doesn't in a new ring.
-fn tallies_after(saved: Journal<old_word_count>) -> Tallies {
+fn tallies_after(saved: OldRing) -> Tallies {
   claim result.is_valid() and result.size == 0 and not result.is_past_known
-  claim every code: u8 { result.has_seen(code) == saved.has_sign_of(code) }
+  claim every code: u8 { result.has_seen(code) == saved.journal.has_sign_of(code) }
 
   var found = Tallies.new(is_past_known: false)
   for number in 0..256 {
     invariant every other: u8 {
-      found.has_seen(other) == (other < number and saved.has_sign_of(other))
+      found.has_seen(other) == (other < number and saved.journal.has_sign_of(other))
     }
 
     code = u8(number)
-    if saved.faults.is_unresolved(code)
-        or saved.tape.has_event(Symbol { kind: :onset, code })
-        or saved.tape.has_event(Symbol { kind: :recurrence, code }) {
+    if saved.journal.faults.is_unresolved(code)
+        or saved.journal.tape.has_event(Symbol { kind: :onset, code })
+        or saved.journal.tape.has_event(Symbol { kind: :recurrence, code }) {
       found.miss(code)
     }
   }

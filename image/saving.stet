@@ -10,14 +10,14 @@ pub fn Ring.save(self) -> [u8; image_size] {
   var image = [u8(0); image_size]
   image[..checksum_at].copy_from(magic)
   image.store_le64(logged_at, u64(@logged))
-  image.store_le32(start_time_at, @tape.start_time)
-  image.store_le16(start_at, u16(@tape.start))
-  image.store_le16(size_at, u16(@tape.size))
-  image[unresolved_at..carried_codes_at].copy_from(@faults.unresolved)
-  store_carried(edit image, @carried)
+  image.store_le32(start_time_at, @journal.tape.start_time)
+  image.store_le16(start_at, u16(@journal.tape.start))
+  image.store_le16(size_at, u16(@journal.tape.size))
+  image[unresolved_at..carried_codes_at].copy_from(@journal.faults.unresolved)
+  store_carried(edit image, @journal.carried)
   image[version_at] = version
   store_tallies(edit image, @tallies)
-  store_words(edit image, @tape.words)
+  store_words(edit image, @journal.tape.words)
   image.store_le32(checksum_at, checksum_of(image))
   image
 }

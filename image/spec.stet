@@ -18,12 +18,21 @@ pub spec fn is_intact_and_old(image: [u8]) -> Bool {
 }
 
 pub spec fn Ring.is_saved_in(self, image: [u8]) -> Bool {
-  has_journal(image, @journal()) and has_tallies(image, @tallies)
+  has_journal(image, @journal) and logged_in(image) == @logged and has_tallies(image, @tallies)
+}
+
+spec fn OldRing.is_saved_in(self, image: [u8]) -> Bool {
+  has_journal(image, @journal) and logged_in(image) == @logged
+}
+
+spec fn logged_in(image: [u8]) -> Int {
+  require image.size == image_size
+
+  image.load_le64(logged_at)
 }
 
 spec fn has_journal<n>(image: [u8], journal: Journal<n>) -> Bool {
   image.size == image_size
-    and image.load_le64(logged_at) == journal.logged
     and image.load_le32(start_time_at) == journal.tape.start_time
     and image.load_le16(start_at) == journal.tape.start
     and image.load_le16(size_at) == journal.tape.size
@@ -58,7 +67,9 @@ spec fn has_words<n>(image: [u8], words: [u16; n]) -> Bool {
 
 // This leaves out the detector, and whatever is in a slot that's free.
 pub spec fn Ring.has_contents_of(self, other: Ring) -> Bool {
-  @journal().is_same_as(other.journal()) and identical(@tallies, other.tallies)
+  @journal.is_same_as(other.journal)
+    and @logged == other.logged
+    and identical(@tallies, other.tallies)
 }
 
 pub proof fn contents_say_all(ring: Ring, other: Ring) {

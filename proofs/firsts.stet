@@ -90,17 +90,18 @@ proof fn none_is_carried(items: [Item]) {
 
 proof fn carried_are_true(ring: Ring, history: History, log: [Logged]) {
   require ring.has_logged(log),
-    history.entries == ring.journal().carried_as_entries() + entries_of(ring.tape.items())
-  require history.overwritten + surviving_total(ring.carried, ring.tape.items()) == log.size
+    history.entries == ring.journal.carried_as_entries() + entries_of(ring.journal.tape.items())
+  require history.overwritten + surviving_total(ring.journal.carried, ring.journal.tape.items())
+    == log.size
   claim history.carries_from(log)
 
-  (codes, times) = (ring.carried.codes(), ring.carried.times())
-  none_is_carried(ring.tape.items())
+  (codes, times) = (ring.journal.carried.codes(), ring.journal.carried.times())
+  none_is_carried(ring.journal.tape.items())
   prove every slot, code in codes {
     began_at(log, code) is some(at) and log[at].time == times[slot]
   } by {
-    prove ring.carried.time_of(code) == times[slot]
-    carrying.after_carried(times[slot], ring.tape.items(), code)
+    prove ring.journal.carried.time_of(code) == times[slot]
+    carrying.after_carried(times[slot], ring.journal.tape.items(), code)
     prove ring.first_time(code) == times[slot]
   }
 }

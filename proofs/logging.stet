@@ -8,17 +8,17 @@ spec data Appended { symbol: Symbol, time: Seconds, carried: Carried, items: Lis
 spec fn Appended.newest(self) -> Item { Item { meaning: :event(@symbol), time: @time } }
 
 spec fn Appended.comes_from(self, ring: Ring) -> Bool {
-  var released = ring.carried
+  var released = ring.journal.carried
   if @symbol.kind is :cleared { released.release(@symbol.code) }
   identical(@carried, released)
     and not (@symbol.kind is :onset and ring.is_unresolved(@symbol.code))
-    and folding.may_fold_to(ring.tape.items() + [@newest()], @items)
+    and folding.may_fold_to(ring.journal.tape.items() + [@newest()], @items)
 }
 
 proof fn appending_keeps_standing(ring: Ring, step: Appended) {
   require step.comes_from(ring)
   claim event_total(step.items) == ring.recent_count() + 1 by {
-    folding.folding_keeps_total(ring.tape.items() + [step.newest()], step.items)
+    folding.folding_keeps_total(ring.journal.tape.items() + [step.newest()], step.items)
   }
 
   claim every code: u8 {
@@ -28,11 +28,13 @@ proof fn appending_keeps_standing(ring: Ring, step: Appended) {
       } else if step.symbol == Symbol { kind: :cleared, code } {
         :absent
       } else {
-        standing(ring.carried, ring.tape.items(), code)
+        standing(ring.journal.carried, ring.journal.tape.items(), code)
       }
   } by {
-    items = ring.tape.items()
-    carrying.event_changes_standing(ring.carried, step.carried, items, step.symbol, step.time, code)
+    items = ring.journal.tape.items()
+    carrying.event_changes_standing(
+      ring.journal.carried, step.carried, items, step.symbol, step.time, code,
+    )
     carrying.folding_keeps_standing(step.carried, items + [step.newest()], step.items, code)
   }
 }
@@ -64,7 +66,7 @@ proof fn overwriting_keeps_newest(
 
 proof fn logging_stays_true(before: Ring, step: Appended, after: Ring) {
   spec newest = Logged { event: event_of(step.symbol), time: step.time }
-  spec lost = step.items.size - after.tape.items().size
+  spec lost = step.items.size - after.journal.tape.items().size
 
   require step.comes_from(before), after.logged == before.logged + 1
   require tallies_go_on(
@@ -72,11 +74,12 @@ proof fn logging_stays_true(before: Ring, step: Appended, after: Ring) {
     after.tallies,
     newest,
     step.symbol.kind is :onset,
-    after.faults,
+    after.journal.faults,
   )
   require step.symbol.kind is not :recurrence or before.is_unresolved(step.symbol.code)
-  require carrying.is_end_of(after.tape.items(), step.items)
-  require after.carried.codes() == carrying.codes_after(step.carried.codes(), step.items, lost)
+  require carrying.is_end_of(after.journal.tape.items(), step.items)
+  require after.journal.carried.codes()
+    == carrying.codes_after(step.carried.codes(), step.items, lost)
   require every code: u8 {
     if newest.event == :cleared(code) {
       not after.is_unresolved(code) and after.first_time(code) is none
@@ -92,8 +95,15 @@ proof fn logging_stays_true(before: Ring, step: Appended, after: Ring) {
     if before.has_logged(log) { after.has_logged(log + [newest]) }
   } by {
     (full, from) = (log + [newest], log.size - before.recent_count())
-    logging_tells(before.tape.items(), step.symbol, step.time, step.items, after.tape.items(), log)
-    release_keeps_order(before.carried.codes(), step.carried.codes(), log, newest, from)
+    logging_tells(
+      before.journal.tape.items(),
+      step.symbol,
+      step.time,
+      step.items,
+      after.journal.tape.items(),
+      log,
+    )
+    release_keeps_order(before.journal.carried.codes(), step.carried.codes(), log, newest, from)
     carrying_keeps_order(step.carried.codes(), step.items, lost, full, from)
     tallying_stays_true(
       before.tallies,
@@ -101,7 +111,7 @@ proof fn logging_stays_true(before: Ring, step: Appended, after: Ring) {
       log,
       newest,
       step.symbol.kind is :onset,
-      after.faults,
+      after.journal.faults,
     )
   }
 }

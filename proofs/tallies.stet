@@ -53,7 +53,8 @@ proof fn tallying_stays_true(
 }
 
 proof fn dropping_stays_true(before: Ring, after: Ring, fault: u8) {
-  require identical(after.journal(), before.journal()),
+  require identical(after.journal, before.journal),
+    after.logged == before.logged,
     after.tallies.lacks_only(before.tallies, fault)
   claim every log: List<Logged> {
     if before.has_logged(log) { after.has_logged(log) }
@@ -76,19 +77,20 @@ proof fn symbol_has_occurred(items: [Item], log: [Logged], from: Int, symbol: Sy
   }
 }
 
-proof fn upgrading_stays_true(saved: Journal<old_word_count>, ring: Ring, log: [Logged]) {
-  spec items = saved.tape.items()
-  spec lost = items.size - ring.tape.items().size
+proof fn upgrading_stays_true(saved: OldRing, ring: Ring, log: [Logged]) {
+  spec items = saved.journal.tape.items()
+  spec lost = items.size - ring.journal.tape.items().size
   spec from = log.size - event_total(items)
 
   require saved.has_logged(log), ring.comes_from(saved)
-  require ring.carried.codes() == carrying.codes_after(saved.carried.codes(), items, lost)
+  require ring.journal.carried.codes()
+    == carrying.codes_after(saved.journal.carried.codes(), items, lost)
 
   claim ring.has_logged(log)
 
-  carrying_keeps_order(saved.carried.codes(), items, lost, log, from)
+  carrying_keeps_order(saved.journal.carried.codes(), items, lost, log, from)
   prove every code: u8 {
-    if saved.has_sign_of(code) { times_of(log, code).size > 0 }
+    if saved.journal.has_sign_of(code) { times_of(log, code).size > 0 }
   } by {
     if has_symbol(items, Symbol { kind: :onset, code }) {
       symbol_has_occurred(items, log, from, Symbol { kind: :onset, code })
