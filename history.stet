@@ -130,13 +130,17 @@ pub fn History.read(image: [u8]) -> History fails BadImage {
     }
   }
 
-  ring = Ring.load(image)
-  proof same_journals_have_same_first_times(ring.journal)
-  if not image.starts_with(old_magic) { return ring.history() }
-
-  old_ring = old_ring_in(image) else fail :inconsistent
-  proof same_journals_have_same_first_times(old_ring.journal)
-  old_ring.journal.history(old_ring.logged, tallies_after(old_ring))
+  // An old ring isn't upgraded first, since that overwrites whatever a ring has no room for.
+  match parse(image) {
+    :current(ring) => {
+      proof same_journals_have_same_first_times(ring.journal)
+      ring.history()
+    }
+    :old_version(ring) => {
+      proof same_journals_have_same_first_times(ring.journal)
+      ring.journal.history(ring.logged, ring.tallies())
+    }
+  }
 }
 
 // Whether a history has this ring's tallies, latest first, and each other fault that it has seen.

@@ -41,15 +41,29 @@ pub fn Ring.load(image: [u8]) -> Ring fails BadImage {
     }
   }
 
+  match parse(image) {
+    :current(ring) => ring
+    :old_version(ring) => ring.upgraded()
+  }
+}
+
+// What an image holds, by the version that saved it.
+type Saved = current(Ring) | old_version(OldRing)
+
+// Every image is checked here, whether it's being loaded or read. Without `inline`, an appliance's
+// start-up outgrows its figure for the stack.
+inline fn parse(image: [u8]) -> Saved fails BadImage {
   if image.size != image_size { fail :wrong_size(image.size) }
   is_old = image.starts_with(old_magic)
   if not is_old and not image.starts_with(magic) { fail :not_a_ring }
   if image.load_le32(checksum_at) != checksum_of(image) { fail :bad_checksum }
   if image[version_at] != if is_old { old_version } else { version } { fail :inconsistent }
 
-  if is_old { return upgraded(old_ring_in(image) else fail :inconsistent) }
-
-  ring_in(image) else fail :inconsistent
+  if is_old {
+    :old_version(old_ring_in(image) else fail :inconsistent)
+  } else {
+    :current(ring_in(image) else fail :inconsistent)
+  }
 }
 
 // Returns none if a field is out of range, or the fields contradict each other.
@@ -62,7 +76,8 @@ fn ring_in(image: [u8]) -> Ring? {
     }
   }
 
-  (journal, logged) = try journal_in<word_count>(image)
+  logged = try logged_in(image)
+  journal = try journal_in<word_count>(image, logged)
   Ring {
     detector: folding.detector_after(journal.tape),
     journal,
@@ -80,35 +95,37 @@ fn old_ring_in(image: [u8]) -> OldRing? {
     }
   }
 
-  (journal, logged) = try journal_in<old_word_count>(image)
-  OldRing { journal, logged }
+  logged = try logged_in(image)
+  OldRing { journal: try journal_in<old_word_count>(image, logged), logged }
 }
 
-// Returns what both versions save, which is a journal and how many events were ever logged.
-fn journal_in<n>(image: [u8]) -> (Journal<n>, Int)? {
+// No real count passes 2^56, and one that did might overflow at a later event.
+fn logged_in(image: [u8]) -> Size? {
   require image.size == image_size
-  claim if result is some((journal, logged)) {
-    has_journal(image, journal)
-      and logged == logged_in(image)
-      and journal.surviving_count() <= logged <= 1 << 56
+
+  Size.of(image.load_le64(logged_at))
+}
+
+// A journal can't have more events than were ever logged.
+fn journal_in<n>(image: [u8], logged: Size) -> Journal<n>? {
+  require image.size == image_size
+  claim if result is some(journal) {
+    has_journal(image, journal) and journal.surviving_count() <= logged
   }
 
   claim every saved: Journal<n> {
-    if has_journal(image, saved) and saved.surviving_count() <= logged_in(image) <= 1 << 56 {
-      result is some((journal, _)) and journal.is_same_as(saved)
+    if has_journal(image, saved) and saved.surviving_count() <= logged {
+      result is some(journal) and journal.is_same_as(saved)
     }
   }
 
   (start, size) = (image.load_le16(start_at), image.load_le16(size_at))
   tape = try Tape.restore(words_in<n>(image), start, size, image.load_le32(start_time_at))
   carried = try carried_in(image)
-
-  // No real count passes 2^56, and one that did might overflow at a later event.
-  logged = try Size.of(image.load_le64(logged_at))
   faults = Faults.restore(image[unresolved_at..carried_codes_at])
   surviving = carried.codes().size + try tape.count_events()
   if surviving > logged or not carrying.agree_on_faults(faults, carried, tape) { return none }
-  (Journal { tape, faults, carried }, logged)
+  Journal { tape, faults, carried }
 }
 
 fn words_in<n>(image: [u8]) -> [u16; n] {

@@ -30,45 +30,45 @@ spec fn Ring.comes_from(self, saved: OldRing) -> Bool {
     }
 }
 
-fn upgraded(saved: OldRing) -> Ring {
+fn OldRing.upgraded(self) -> Ring {
   claim never panics
-  claim result.comes_from(saved)
+  claim result.comes_from(self)
   claim every log: List<Logged> {
-    if saved.has_logged(log) { result.has_logged(log) }
+    if @has_logged(log) { result.has_logged(log) }
   } by {
-    upgrading_stays_true(saved, result, log)
+    upgrading_stays_true(self, result, log)
   }
 
   // This is done on the long tape, since whether a record is carried depends on all that follow it.
-  var long_tape = saved.journal.tape, carried = saved.journal.carried
+  var long_tape = @journal.tape, carried = @journal.carried
   carrying.overwrite_oldest(edit long_tape, edit carried)
 
   tape = long_tape.shortened()
   proof size_follows_items(tape)
   Ring {
     detector: folding.detector_after(tape),
-    journal: Journal { tape, faults: saved.journal.faults, carried },
-    tallies: tallies_after(saved),
-    logged: saved.logged,
+    journal: Journal { tape, faults: @journal.faults, carried },
+    tallies: @tallies(),
+    logged: @logged,
   }
 }
 
 // Nothing is tallied, but each fault that the image shows has been seen, even if its records are
 // about to be overwritten. A clearing doesn't show one, as it doesn't in a new ring.
-fn tallies_after(saved: OldRing) -> Tallies {
+fn OldRing.tallies(self) -> Tallies {
   claim result.is_valid() and result.size == 0 and not result.is_past_known
-  claim every code: u8 { result.has_seen(code) == saved.journal.has_sign_of(code) }
+  claim every code: u8 { result.has_seen(code) == @journal.has_sign_of(code) }
 
   var found = Tallies.new(is_past_known: false)
   for number in 0..256 {
     invariant every other: u8 {
-      found.has_seen(other) == (other < number and saved.journal.has_sign_of(other))
+      found.has_seen(other) == (other < number and @journal.has_sign_of(other))
     }
 
     code = u8(number)
-    if saved.journal.faults.is_unresolved(code)
-        or saved.journal.tape.has_event(Symbol { kind: :onset, code })
-        or saved.journal.tape.has_event(Symbol { kind: :recurrence, code }) {
+    if @journal.faults.is_unresolved(code)
+        or @journal.tape.has_event(Symbol { kind: :onset, code })
+        or @journal.tape.has_event(Symbol { kind: :recurrence, code }) {
       found.miss(code)
     }
   }

@@ -18,17 +18,13 @@ pub spec fn is_intact_and_old(image: [u8]) -> Bool {
 }
 
 pub spec fn Ring.is_saved_in(self, image: [u8]) -> Bool {
-  has_journal(image, @journal) and logged_in(image) == @logged and has_tallies(image, @tallies)
+  has_journal(image, @journal)
+    and image.load_le64(logged_at) == @logged
+    and has_tallies(image, @tallies)
 }
 
 spec fn OldRing.is_saved_in(self, image: [u8]) -> Bool {
-  has_journal(image, @journal) and logged_in(image) == @logged
-}
-
-spec fn logged_in(image: [u8]) -> Int {
-  require image.size == image_size
-
-  image.load_le64(logged_at)
+  has_journal(image, @journal) and image.load_le64(logged_at) == @logged
 }
 
 spec fn has_journal<n>(image: [u8], journal: Journal<n>) -> Bool {
