@@ -7,6 +7,7 @@ pub module
 part history
 part image/layout, image/spec, image/saving, image/loading, image/old
 part journal
+part promises
 part report
 part truth
 part proofs/expansion
@@ -27,7 +28,7 @@ import ./core/item {
 }
 import ./core/record { Count, Period, Record, Symbol, max_count, max_period }
 import ./core/tallies { Counts, Tallies, place_count }
-import ./core/tape { Tape, capacity, size_follows_items, spare_words, word_count }
+import ./core/tape { Tape, full_size, size_follows_items, spare_words, word_count }
 
 // Notes and faults are numbered separately, so note 5 has nothing to do with fault 5.
 pub type Event =
@@ -83,8 +84,8 @@ pub fn Ring.log(edit self, event: Event, time: Seconds) {
   claim never panics except [count_is_full]
   claim @logged == old @logged + 1
 
-  // The new event is kept, however many records are carried. So are the 251 before it, at least.
-  claim @recent_count() >= min((old self).recent_count() + 1, 252)
+  // The new event is kept, however many records are carried. So are the latest before it.
+  claim @recent_count() >= min((old self).recent_count() + 1, min_recent)
 
   // The ring stays true to the full log, as truth.stet defines that.
   claim every log: List<Logged> {
@@ -203,7 +204,7 @@ pub fn Ring.record_repair(edit self, fault: u8, note: u8, time: Seconds) -> Bool
 
   // The note is logged as any other is, and nothing else is logged.
   claim @logged == old @logged + 1
-  claim @recent_count() >= min((old self).recent_count() + 1, 252)
+  claim @recent_count() >= min((old self).recent_count() + 1, min_recent)
   claim every log: List<Logged> {
     if (old self).has_logged(log) { @has_logged(log + [Logged { event: :note(note), time }]) }
   }

@@ -113,13 +113,13 @@ pub fn History.read(image: [u8]) -> History fails BadImage {
   claim never panics
   claim terminates
   claim every saved: Ring {
-    if is_intact(image) and saved.is_saved_in(image) and saved.logged <= 1 << 56 {
+    if is_intact(image) and saved.is_saved_in(image) and saved.logged <= max_logged {
       succeeds and saved.journal.is_shown_by(result, saved.logged) and saved.has_tallies_of(result)
     }
   }
 
   claim every saved: OldRing {
-    if is_intact_and_old(image) and saved.is_saved_in(image) and saved.logged <= 1 << 56 {
+    if is_intact_and_old(image) and saved.is_saved_in(image) and saved.logged <= max_logged {
       succeeds
         and saved.journal.is_shown_by(result, saved.logged)
         and result.tallies.is_empty()

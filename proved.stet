@@ -2,8 +2,12 @@
 import ./core/record { Count, Period, Record, Symbol }
 import ./faultring {
   BadImage, Entry, Event, History, Logged, Ring, Seconds, Tally, began_at, count_unresolved,
-  is_true_tally, listed,
+  is_true_tally, listed, max_logged, min_recent,
 }
+
+// No first record is lost unless more faults than this are unresolved at once. It's written out for
+// the same reason as the figures in promises.stet.
+const promised_slots = 16
 
 pub type Action = log(Event) | repair(fault: u8, note: u8)
 
@@ -31,10 +35,10 @@ fn Step.apply_to(self, edit ring: Ring) {
 pub fn history_after(steps: [Step]) -> History {
   spec log = steps.map(step => step.logged())
   claim never panics
-  claim succeeds and result.is_end_of(log) and result.recent_count() >= min(log.size, 252)
+  claim succeeds and result.is_end_of(log) and result.recent_count() >= min(log.size, min_recent)
   claim succeeds and result.lists_faults_of(log) and result.carries_from(log)
   claim succeeds and result.tallies_faults_of(log) and result.is_past_known
-  claim if every n in 0..=log.size { count_unresolved(log[..n]) <= 16 } {
+  claim if every n in 0..=log.size { count_unresolved(log[..n]) <= promised_slots } {
     succeeds and every fault in result.unresolved { fault.first_time is not none }
   }
 
@@ -43,8 +47,8 @@ pub fn history_after(steps: [Step]) -> History {
     invariant ring.has_logged(log[.._done])
       and ring.logged == _done
       and ring.is_past_known()
-      and ring.recent_count() >= min(_done, 252)
-    invariant if every n in 0..=log.size { count_unresolved(log[..n]) <= 16 } {
+      and ring.recent_count() >= min(_done, min_recent)
+    invariant if every n in 0..=log.size { count_unresolved(log[..n]) <= promised_slots } {
       every code: u8 {
         not ring.is_unresolved(code) or ring.first_time(code) is not none
       }
@@ -69,7 +73,7 @@ pub fn tally_since_repair(
   time: Seconds,
   steps: [Step],
 ) -> Tally? {
-  require ring.logged < (1 << 56) - steps.size
+  require ring.logged < max_logged - steps.size
 
   spec log = steps.map(step => step.logged())
   claim succeeds and if result is some(tally) { tally.is_partial and is_true_tally(tally, log) }
@@ -102,7 +106,7 @@ pub fn report_after(image: [u8], steps: [Step]) -> Text {
 
   var ring = Ring.load(image)
   for _done, step in steps {
-    invariant ring.logged <= (1 << 56) + _done
+    invariant ring.logged <= max_logged + _done
 
     step.apply_to(edit ring)
     if step.restarts { ring = Ring.load(ring.save()) }
@@ -152,7 +156,7 @@ pub fn expanded(entry: Entry) -> List<Event> {
 // fault.
 pub fn reloaded(ring: Ring) -> Ring {
   claim never panics
-  claim if ring.logged <= 1 << 56 {
+  claim if ring.logged <= max_logged {
     succeeds
       and result.logged == ring.logged
       and result.is_past_known() == ring.is_past_known()

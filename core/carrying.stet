@@ -8,7 +8,7 @@ import ./faults { Faults }
 import ./folding { extends_fold, folded, may_fold_to, starts_fold }
 import ./item { Item, event_total, has_symbol }
 import ./record { Count, Period, Symbol, max_period }
-import ./tape { Tape, capacity }
+import ./tape { Tape, capacity, full_size }
 
 // Where a fault's first record is, if it has one that hasn't been cleared.
 pub spec type Standing =
@@ -126,8 +126,8 @@ pub fn overwrite_oldest<n>(edit tape: Tape<n>, edit carried: Carried) {
   proved require tape.is_valid(), has_no_conflict(carried, tape.items())
   spec before = (old tape).items()
   claim never panics
-  claim tape.is_valid() and min(old tape.size, capacity - 2) <= tape.size <= capacity
-  claim is_end_of(tape.items(), before) and (tape.items() == before or tape.size >= capacity - 2)
+  claim tape.is_valid() and min(old tape.size, full_size) <= tape.size <= capacity
+  claim is_end_of(tape.items(), before) and (tape.items() == before or tape.size >= full_size)
   claim surviving_total(carried, tape.items()) <= surviving_total(old carried, before)
   claim carried.codes()
     == codes_after((old carried).codes(), before, before.size - tape.items().size)
@@ -137,8 +137,7 @@ pub fn overwrite_oldest<n>(edit tape: Tape<n>, edit carried: Carried) {
   }
 
   while tape.is_overfull() {
-    invariant is_end_of(tape.items(), before)
-      and (tape.items() == before or tape.size >= capacity - 2)
+    invariant is_end_of(tape.items(), before) and (tape.items() == before or tape.size >= full_size)
     invariant surviving_total(carried, tape.items()) <= surviving_total(old carried, before)
     invariant carried.codes()
       == codes_after((old carried).codes(), before, before.size - tape.items().size)

@@ -21,6 +21,10 @@ pub const word_count = 764
 pub const spare_words = 6
 pub const capacity = word_count - spare_words
 
+// Overwriting leaves at least this many words in use. It only begins past `capacity`, and frees at
+// most three words at a time.
+pub const full_size = capacity - 2
+
 // A ring's own tape has `word_count` words. One that was saved by another version may have more.
 pub type Tape<n> {
   pub readonly words: [u16; n] = [0; n],

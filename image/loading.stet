@@ -23,18 +23,18 @@ pub fn Ring.load(image: [u8]) -> Ring fails BadImage {
   claim terminates
   claim if succeeds {
     ((is_intact(image) and result.is_saved_in(image)) or is_intact_and_old(image))
-      and result.logged <= 1 << 56
+      and result.logged <= max_logged
   }
 
   claim every saved: Ring {
-    if is_intact(image) and saved.is_saved_in(image) and saved.logged <= 1 << 56 {
+    if is_intact(image) and saved.is_saved_in(image) and saved.logged <= max_logged {
       succeeds and result.has_contents_of(saved)
     }
   }
 
   // An old image opens too, and what was true of its records stays true.
   claim every saved: OldRing {
-    if is_intact_and_old(image) and saved.is_saved_in(image) and saved.logged <= 1 << 56 {
+    if is_intact_and_old(image) and saved.is_saved_in(image) and saved.logged <= max_logged {
       succeeds and result.comes_from(saved) and every log: List<Logged> {
         if saved.has_logged(log) { result.has_logged(log) }
       }
@@ -69,9 +69,9 @@ inline fn parse(image: [u8]) -> Saved fails BadImage {
 // Returns none if a field is out of range, or the fields contradict each other.
 fn ring_in(image: [u8]) -> Ring? {
   require image.size == image_size
-  claim if result is some(ring) { ring.is_saved_in(image) and ring.logged <= 1 << 56 }
+  claim if result is some(ring) { ring.is_saved_in(image) and ring.logged <= max_logged }
   claim every saved: Ring {
-    if saved.is_saved_in(image) and saved.logged <= 1 << 56 {
+    if saved.is_saved_in(image) and saved.logged <= max_logged {
       result is some(ring) and ring.has_contents_of(saved)
     }
   }
@@ -88,9 +88,9 @@ fn ring_in(image: [u8]) -> Ring? {
 
 fn old_ring_in(image: [u8]) -> OldRing? {
   require image.size == image_size
-  claim if result is some(ring) { ring.is_saved_in(image) and ring.logged <= 1 << 56 }
+  claim if result is some(ring) { ring.is_saved_in(image) and ring.logged <= max_logged }
   claim every saved: OldRing {
-    if saved.is_saved_in(image) and saved.logged <= 1 << 56 {
+    if saved.is_saved_in(image) and saved.logged <= max_logged {
       result is some(ring) and ring.journal.is_same_as(saved.journal)
     }
   }
@@ -99,7 +99,7 @@ fn old_ring_in(image: [u8]) -> OldRing? {
   OldRing { journal: try journal_in<old_word_count>(image, logged), logged }
 }
 
-// No real count passes 2^56, and one that did might overflow at a later event.
+// A Size goes up to 2^56. No real count passes that, and one that did might overflow later.
 fn logged_in(image: [u8]) -> Size? {
   require image.size == image_size
 

@@ -16,8 +16,8 @@ spec fn Ring.comes_from(self, saved: OldRing) -> Bool {
   @logged == saved.logged
     and not @is_past_known()
     and carrying.is_end_of(@journal.tape.items(), items)
-    and (@journal.tape.items() == items or @journal.tape.size >= capacity - 2)
-    and @recent_count() >= min(event_total(items), 252)
+    and (@journal.tape.items() == items or @journal.tape.size >= full_size)
+    and @recent_count() >= min(event_total(items), min_recent)
     and every code: u8 {
       @is_unresolved(code) == saved.journal.faults.is_unresolved(code)
         and carrying.survives(

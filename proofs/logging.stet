@@ -51,9 +51,9 @@ proof fn overwriting_keeps_newest(
   require step.items.last() == step.newest(), detector.follows(step.items)
   require tape.is_valid(),
     carrying.is_end_of(kept, step.items),
-    kept == step.items or tape.size >= capacity - 2
+    kept == step.items or tape.size >= full_size
 
-  claim detector.follows(kept) and event_total(kept) >= min(event_total(step.items), 252)
+  claim detector.follows(kept) and event_total(kept) >= min(event_total(step.items), min_recent)
   claim if step.symbol.kind is :onset { standing(carried, kept, step.symbol.code) is not :absent }
 
   size_follows_items(tape)

@@ -2,8 +2,12 @@
 // proves the claims that it needs, so this one brings in those that a plainer program leaves out.
 import faultring { Entry, Event, History, Logged, Ring, Seconds }
 
+// This is the README's figure, and not the package's own, so that these proofs fail if that
+// shrinks.
+const promised_count = 1 << 56
+
 fn log_and_save(edit ring: Ring, event: Event, time: Seconds) -> [u8; faultring.image_size] {
-  require ring.logged < 1 << 56
+  require ring.logged < promised_count
   claim never panics
   claim never allocates
   claim terminates
@@ -35,7 +39,7 @@ fn has_three_spells(ring: Ring, code: u8) -> Bool {
 
 // Clearing the fault first means that the repair always starts the count afresh.
 fn replace_part(edit ring: Ring, fault: u8, time: Seconds) -> Bool {
-  require ring.logged < 1 << 56
+  require ring.logged < promised_count
   claim never panics
   claim never allocates
   claim terminates
@@ -49,7 +53,7 @@ fn replace_part(edit ring: Ring, fault: u8, time: Seconds) -> Bool {
 }
 
 fn restarted(ring: Ring) -> Ring {
-  claim if ring.logged <= 1 << 56 { succeeds and result.has_contents_of(ring) }
+  claim if ring.logged <= promised_count { succeeds and result.has_contents_of(ring) }
 
   Ring.load(ring.save())
 }
