@@ -82,48 +82,9 @@ pub fn Ring.log(edit self, event: Event, time: Seconds) {
   claim terminates
   claim never allocates
   claim never panics except [count_is_full]
-  claim @logged == old @logged + 1
-
-  // The new event is kept, however many records are carried. So are the latest before it.
-  claim @recent_count() >= min((old self).recent_count() + 1, min_recent)
-
-  // The ring stays true to the full log, as truth.stet defines that.
-  claim every log: List<Logged> {
-    if (old self).has_logged(log) { @has_logged(log + [Logged { event, time }]) }
-  }
-
-  // A fault's first record is kept, with its time, until the fault is cleared. It can only be lost
-  // while there are more faults than slots, and then no later occurrence takes its place.
-  claim every code: u8 {
-    if event == :cleared(code) {
-      @first_time(code) is none
-    } else if event == :fault(code) and not (old self).is_unresolved(code) {
-      @first_time(code) == time
-    } else {
-      @first_time(code) == (old self).first_time(code)
-        or (@first_time(code) is none
-          and @journal.carried.is_full()
-          and @unresolved_count() > allowance)
-    }
-  }
-
-  // A record that's being carried stays, with its time, unless this event clears its fault.
-  claim every code: u8 {
-    every first_time: Seconds {
-      if (old self).journal.carried.holds(code, first_time) and event != :cleared(code) {
-        @journal.carried.holds(code, first_time)
-      }
-    }
-  }
-
-  // Only a fault's own events change whether it's unresolved.
-  claim every code: u8 {
-    @is_unresolved(code)
-      == (event == :fault(code) or ((old self).is_unresolved(code) and event != :cleared(code)))
-  }
+  claim @has_added(old self, event, time)
 
   // A fault is counted if there's room for it. Notes and clearings change no tally.
-  claim @is_past_known() == (old self).is_past_known()
   claim tallies_go_on(
     old @tallies,
     @tallies,
@@ -132,15 +93,11 @@ pub fn Ring.log(edit self, event: Event, time: Seconds) {
     @journal.faults,
   )
 
-  // An unresolved fault keeps its tally, and a fault that was seen is never forgotten.
+  // An unresolved fault keeps its tally.
   claim every code: u8 {
     if (old self).tally(code) is some(was) and (old self).is_unresolved(code) {
       @tally(code) is some(now) and now.count >= was.count and now.counted_from == was.counted_from
     }
-  }
-
-  claim every code: u8 {
-    @has_seen(code) == (event == :fault(code) or (old self).has_seen(code))
   }
 
   symbol = track_faults(edit @journal.faults, edit @journal.carried, event)
@@ -158,6 +115,61 @@ pub fn Ring.log(edit self, event: Event, time: Seconds) {
     overwriting_keeps_newest(step, @journal.tape, @journal.carried, @detector)
     carrying.full_slots_are_outnumbered(@journal.faults, @journal.carried, @journal.tape.items())
     logging_stays_true(old self, step, self)
+  }
+}
+
+// Whether this is the ring before with one more event. It says nothing of the tallies' counts,
+// which are all that `log` and `record_repair` differ in.
+pub spec fn Ring.has_added(self, before: Ring, event: Event, time: Seconds) -> Bool {
+  @logged == before.logged + 1
+    and @recent_count() >= min(before.recent_count() + 1, min_recent)
+    and @stays_true(before, event, time)
+    and @keeps_first_times(before, event, time)
+    and @keeps_carried(before, event)
+    and @tracks_faults(before, event)
+}
+
+// The ring stays true to the full log, as truth.stet defines that.
+spec fn Ring.stays_true(self, before: Ring, event: Event, time: Seconds) -> Bool {
+  every log: List<Logged> {
+    if before.has_logged(log) { @has_logged(log + [Logged { event, time }]) }
+  }
+}
+
+// A fault's first record is kept, with its time, until the fault is cleared. It can only be lost
+// while there are more faults than slots, and then no later occurrence takes its place.
+spec fn Ring.keeps_first_times(self, before: Ring, event: Event, time: Seconds) -> Bool {
+  every code: u8 {
+    if event == :cleared(code) {
+      @first_time(code) is none
+    } else if event == :fault(code) and not before.is_unresolved(code) {
+      @first_time(code) == time
+    } else {
+      @first_time(code) == before.first_time(code)
+        or (@first_time(code) is none
+          and @journal.carried.is_full()
+          and @unresolved_count() > allowance)
+    }
+  }
+}
+
+// A record that's being carried stays, with its time, unless this event clears its fault.
+spec fn Ring.keeps_carried(self, before: Ring, event: Event) -> Bool {
+  every code: u8 {
+    every first_time: Seconds {
+      if before.journal.carried.holds(code, first_time) and event != :cleared(code) {
+        @journal.carried.holds(code, first_time)
+      }
+    }
+  }
+}
+
+// Only a fault's own events change whether it's unresolved, and none is forgotten or made up.
+spec fn Ring.tracks_faults(self, before: Ring, event: Event) -> Bool {
+  @is_past_known() == before.is_past_known() and every code: u8 {
+    is_raised = event == :fault(code)
+    @is_unresolved(code) == (is_raised or (before.is_unresolved(code) and event != :cleared(code)))
+      and @has_seen(code) == (is_raised or before.has_seen(code))
   }
 }
 
@@ -203,26 +215,7 @@ pub fn Ring.record_repair(edit self, fault: u8, note: u8, time: Seconds) -> Bool
   claim never panics except [count_is_full]
 
   // The note is logged as any other is, and nothing else is logged.
-  claim @logged == old @logged + 1
-  claim @recent_count() >= min((old self).recent_count() + 1, min_recent)
-  claim every log: List<Logged> {
-    if (old self).has_logged(log) { @has_logged(log + [Logged { event: :note(note), time }]) }
-  }
-
-  claim every code: u8 {
-    @first_time(code) == (old self).first_time(code)
-      or (@first_time(code) is none
-        and @journal.carried.is_full()
-        and @unresolved_count() > allowance)
-  }
-
-  claim every code: u8 {
-    every first_time: Seconds {
-      if (old self).journal.carried.holds(code, first_time) {
-        @journal.carried.holds(code, first_time)
-      }
-    }
-  }
+  claim @has_added(old self, :note(note), time)
 
   // Just this fault's tally is dropped, which frees a place. The others keep their order.
   claim result == ((old self).tally(fault) is not none and not (old self).is_unresolved(fault))
@@ -232,12 +225,9 @@ pub fn Ring.record_repair(edit self, fault: u8, note: u8, time: Seconds) -> Bool
     identical(@tallies, old @tallies)
   }
 
-  // An unresolved fault keeps its tally, and no fault is cleared, forgotten or made up.
-  claim @is_past_known() == (old self).is_past_known()
+  // Every other fault keeps its tally, and so does this one if it's unresolved.
   claim every code: u8 {
-    @is_unresolved(code) == (old self).is_unresolved(code)
-      and @has_seen(code) == (old self).has_seen(code)
-      and if code != fault or @is_unresolved(code) { @tally(code) == (old self).tally(code) }
+    if code != fault or @is_unresolved(code) { @tally(code) == (old self).tally(code) }
   }
 
   @log(:note(note), time)
