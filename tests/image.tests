@@ -1,7 +1,7 @@
 import crc
 import faultring { BadImage, History, Ring, Tally }
 import random
-import ./workload
+import ./support/workload
 
 fn ring_after(seed: u64, count: Size) -> Ring {
   var ring = Ring.new()

@@ -2,8 +2,8 @@
 import crc
 import faultring { Entry, Event, Fold, History, Ring, Seconds, Tally, Unresolved }
 import random
-import ./appliance { Appliance }
-import ./workload { Stamped }
+import ./support/restarting { RestartingRing }
+import ./support/workload { Stamped }
 
 data Logged { number: Size, event: Event, is_first: Bool, time: Seconds, gap: Seconds }
 
@@ -481,16 +481,16 @@ test "a fault is seen if an old image has it at all, and a clearing alone doesn'
 }
 
 test "after an old image, a repair drops a tally once there is one" {
-  var model = Model { room: 922 }, appliance = Appliance.new()
+  var model = Model { room: 922 }, restarting = RestartingRing.new()
   model.log(:fault(7), 10)
   model.log(:cleared(7), 20)
   model.log(:cleared(9), 25)
-  appliance.ring = Ring.load(model.old_image(start: 0))
-  expect not appliance.record_repair(fault: 7, note: 200, time: 30)
+  restarting.ring = Ring.load(model.old_image(start: 0))
+  expect not restarting.record_repair(fault: 7, note: 200, time: 30)
 
-  appliance.log(:fault(7), 40)
-  appliance.log(:cleared(7), 50)
-  expect appliance.record_repair(fault: 7, note: 200, time: 60)
-  expect appliance.ring.logged == 7
-  expect appliance.seen() == ["Faults seen: at least 1", "  fault 7, no tally"]
+  restarting.log(:fault(7), 40)
+  restarting.log(:cleared(7), 50)
+  expect restarting.record_repair(fault: 7, note: 200, time: 60)
+  expect restarting.ring.logged == 7
+  expect restarting.seen() == ["Faults seen: at least 1", "  fault 7, no tally"]
 }

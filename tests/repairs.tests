@@ -1,22 +1,22 @@
 // Each test runs with and without a save and a load after every step.
 import faultring { Tally }
-import ./appliance { Appliance }
+import ./support/restarting { RestartingRing }
 
-fn repaired_after_three_spells() -> Appliance {
-  var appliance = Appliance.new()
+fn repaired_after_three_spells() -> RestartingRing {
+  var restarting = RestartingRing.new()
   for time in [u32(10), 30, 50] {
-    appliance.log(:fault(24), time)
-    appliance.log(:cleared(24), time + 10)
+    restarting.log(:fault(24), time)
+    restarting.log(:cleared(24), time + 10)
   }
 
-  expect appliance.record_repair(fault: 24, note: 200, time: 70)
-  appliance
+  expect restarting.record_repair(fault: 24, note: 200, time: 70)
+  restarting
 }
 
 test "a repair drops the tally, and adds only its note to the history" {
-  appliance = repaired_after_three_spells()
-  expect appliance.ring.tally(24) is none and appliance.ring.logged == 7
-  expect appliance.report() == """
+  restarting = repaired_after_three_spells()
+  expect restarting.ring.tally(24) is none and restarting.ring.logged == 7
+  expect restarting.report() == """
     Unresolved faults: 0
     Faults seen: 1
       fault 24, no tally
@@ -32,12 +32,12 @@ test "a repair drops the tally, and adds only its note to the history" {
 }
 
 test "a fault that comes back after a repair is counted afresh, in a partial tally" {
-  var appliance = repaired_after_three_spells()
-  appliance.log(:fault(24), 80)
-  appliance.log(:fault(24), 90)
-  appliance.log(:cleared(24), 100)
-  appliance.log(:fault(24), 110)
-  expect appliance.report().starts_with("""
+  var restarting = repaired_after_three_spells()
+  restarting.log(:fault(24), 80)
+  restarting.log(:fault(24), 90)
+  restarting.log(:cleared(24), 100)
+  restarting.log(:fault(24), 110)
+  expect restarting.report().starts_with("""
     Unresolved faults: 1
       fault 24, since day 0 00:01:50
     Faults seen: 1
@@ -47,28 +47,28 @@ test "a fault that comes back after a repair is counted afresh, in a partial tal
 }
 
 test "a repair doesn't make a fault count as seen" {
-  var appliance = Appliance.new()
-  expect not appliance.record_repair(fault: 9, note: 200, time: 5)
-  expect appliance.report() == """
+  var restarting = RestartingRing.new()
+  expect not restarting.record_repair(fault: 9, note: 200, time: 5)
+  expect restarting.report() == """
     Unresolved faults: 0
     Faults seen: 0
     History, oldest first:
       day 0 00:00:05  note 200
     """
 
-  appliance.log(:fault(9), 6)
-  expect appliance.ring.tally(9)?.first_time() == 6
+  restarting.log(:fault(9), 6)
+  expect restarting.ring.tally(9)?.first_time() == 6
 }
 
 test "a second repair drops nothing, and a note's code isn't taken for a fault's" {
-  var appliance = Appliance.new()
-  appliance.log(:fault(7), 10)
-  appliance.log(:cleared(7), 20)
-  appliance.log(:fault(8), 30)
-  expect appliance.record_repair(fault: 7, note: 8, time: 40)
-  expect not appliance.record_repair(fault: 7, note: 8, time: 50)
-  expect appliance.report().ends_with("\n  day 0 00:00:40  note 8\n  day 0 00:00:50  note 8")
-  expect appliance.report().starts_with("""
+  var restarting = RestartingRing.new()
+  restarting.log(:fault(7), 10)
+  restarting.log(:cleared(7), 20)
+  restarting.log(:fault(8), 30)
+  expect restarting.record_repair(fault: 7, note: 8, time: 40)
+  expect not restarting.record_repair(fault: 7, note: 8, time: 50)
+  expect restarting.report().ends_with("\n  day 0 00:00:40  note 8\n  day 0 00:00:50  note 8")
+  expect restarting.report().starts_with("""
     Unresolved faults: 1
       fault 8, since day 0 00:00:30
     Faults seen: 2
@@ -79,33 +79,33 @@ test "a second repair drops nothing, and a note's code isn't taken for a fault's
 }
 
 test "a new fault takes the place that a repair freed, before that of a resolved one" {
-  var appliance = Appliance.new()
-  for code in u8(1)..=16 { appliance.log(:fault(code), code) }
-  appliance.log(:cleared(3), 17)
-  appliance.log(:cleared(9), 18)
-  expect appliance.record_repair(fault: 9, note: 200, time: 19)
-  appliance.log(:fault(17), 20)
-  expect appliance.tallied() == [17, 16, 15, 14, 13, 12, 11, 10, 8, 7, 6, 5, 4, 3, 2, 1]
-  expect not appliance.report().contains("at least")
-  expect appliance.seen()[0] == "Faults seen: 17"
-    and appliance.seen()[17..] == ["  fault 9, no tally"]
-  expect appliance.ring.tally(17)
+  var restarting = RestartingRing.new()
+  for code in u8(1)..=16 { restarting.log(:fault(code), code) }
+  restarting.log(:cleared(3), 17)
+  restarting.log(:cleared(9), 18)
+  expect restarting.record_repair(fault: 9, note: 200, time: 19)
+  restarting.log(:fault(17), 20)
+  expect restarting.tallied() == [17, 16, 15, 14, 13, 12, 11, 10, 8, 7, 6, 5, 4, 3, 2, 1]
+  expect not restarting.report().contains("at least")
+  expect restarting.seen()[0] == "Faults seen: 17"
+    and restarting.seen()[17..] == ["  fault 9, no tally"]
+  expect restarting.ring.tally(17)
     == Tally { code: 17, count: 1, spells: 1, counted_from: 20, last_time: 20, is_partial: false }
 
-  appliance.log(:fault(18), 21)
-  expect appliance.seen()[0] == "Faults seen: 18" and appliance.tallied()[0] == 18
-  expect appliance.seen()[17..] == ["  fault 3, no tally", "  fault 9, no tally"]
+  restarting.log(:fault(18), 21)
+  expect restarting.seen()[0] == "Faults seen: 18" and restarting.tallied()[0] == 18
+  expect restarting.seen()[17..] == ["  fault 3, no tally", "  fault 9, no tally"]
 }
 
 test "a repair leaves its fault's fold in the history" {
-  var appliance = Appliance.new()
+  var restarting = RestartingRing.new()
   for i in u32(1)..=1000 {
-    appliance.log(:fault(3), 60 * i)
-    appliance.log(:cleared(3), 60 * i + 5)
+    restarting.log(:fault(3), 60 * i)
+    restarting.log(:cleared(3), 60 * i + 5)
   }
 
-  expect appliance.record_repair(fault: 3, note: 200, time: 86_400)
-  expect appliance.report() == """
+  expect restarting.record_repair(fault: 3, note: 200, time: 86_400)
+  expect restarting.report() == """
     Unresolved faults: 0
     Faults seen: 1
       fault 3, no tally
@@ -116,10 +116,10 @@ test "a repair leaves its fault's fold in the history" {
 }
 
 test "an unresolved fault keeps its tally, until it's cleared and then repaired" {
-  var appliance = Appliance.new()
-  appliance.log(:fault(24), 10)
-  expect not appliance.record_repair(fault: 24, note: 200, time: 20)
-  expect appliance.report() == """
+  var restarting = RestartingRing.new()
+  restarting.log(:fault(24), 10)
+  expect not restarting.record_repair(fault: 24, note: 200, time: 20)
+  expect restarting.report() == """
     Unresolved faults: 1
       fault 24, since day 0 00:00:10
     Faults seen: 1
@@ -129,23 +129,23 @@ test "an unresolved fault keeps its tally, until it's cleared and then repaired"
       day 0 00:00:20  note 200
     """
 
-  appliance.log(:cleared(24), 30)
-  expect appliance.ring.tally(24)?.first_time() == 10
-  expect appliance.record_repair(fault: 24, note: 200, time: 40)
-  expect appliance.ring.tally(24) is none
+  restarting.log(:cleared(24), 30)
+  expect restarting.ring.tally(24)?.first_time() == 10
+  expect restarting.record_repair(fault: 24, note: 200, time: 40)
+  expect restarting.ring.tally(24) is none
 }
 
 test "clearing and repairing a fault that was carried erases when it began" {
-  var appliance = Appliance.new()
-  appliance.log(:fault(24), 10)
-  for i in u32(0)..800 { appliance.log(:note(u8(i % 200)), 100 + i) }
-  expect appliance.ring.history().entries[0] == :carried(24, 10)
-  expect appliance.ring.history().overwritten == 42
+  var restarting = RestartingRing.new()
+  restarting.log(:fault(24), 10)
+  for i in u32(0)..800 { restarting.log(:note(u8(i % 200)), 100 + i) }
+  expect restarting.ring.history().entries[0] == :carried(24, 10)
+  expect restarting.ring.history().overwritten == 42
 
-  appliance.log(:cleared(24), 1000)
-  expect appliance.record_repair(fault: 24, note: 200, time: 1010)
-  expect not appliance.report().contains("day 0 00:00:10")
-  expect appliance.report().starts_with("""
+  restarting.log(:cleared(24), 1000)
+  expect restarting.record_repair(fault: 24, note: 200, time: 1010)
+  expect not restarting.report().contains("day 0 00:00:10")
+  expect restarting.report().starts_with("""
     Unresolved faults: 0
     Faults seen: 1
       fault 24, no tally

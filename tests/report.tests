@@ -1,5 +1,5 @@
 import faultring { Entry, Fold, History, Ring, Tally, Unresolved, day_and_time }
-import ./workload
+import ./support/workload
 
 test day_and_time {
   0           => "day 0 00:00:00"
