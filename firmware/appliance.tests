@@ -1,3 +1,5 @@
+import ../tests/support/real_images { three_events }
+
 type Written = Int where 0 <= it <= image_size
 
 shared type FakeMemory {
@@ -191,8 +193,6 @@ test "a lockout that earlier firmware read from the tally survives the update" {
   appliance.go_through(:crowd(true))
   expect appliance.is_locked_out(24) and appliance.ring.tally(24) is none
 }
-
-const three_events: [u8] = embed "../tests/old_images/three_events.bin"
 
 test "an old image outlasts the first save, and its spells don't count toward a lockout" {
   Memory.places[0].copy_from(three_events)

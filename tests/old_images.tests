@@ -1,11 +1,12 @@
-// These images were saved by the version before tallies, so they can't be made again.
-import faultring { Entry, Ring, Unresolved }
-
-// Fault 24 at 10, fault 7 at 20 and cleared 7 at 30.
-const three_events: [u8] = embed "old_images/three_events.bin"
-
-// Fault 24 at 10, and then for each i from 1 to 921, note (i mod 200) at 10 + i.
-const full: [u8] = embed "old_images/full.bin"
+// Images from before there were tallies still load, and a technician can read all that they hold.
+import faultring { Entry, Event, History, Ring, Unresolved }
+import random
+import ./support/model { Model }
+import ./support/old_writer { old_image_of }
+import ./support/real_images {
+  cleared_cause, full, seventeen_faults, seventeen_overwritten, three_events,
+}
+import ./support/workload
 
 test "an old image that fits keeps all its entries" {
   expect Ring.load(three_events).history().entries
@@ -68,5 +69,122 @@ test "the first save over an old image is refused if it's cut off, from either e
         expect Ring.load(torn) fails :bad_checksum
       }
     }
+  }
+}
+
+test "an old image opens as the plain version does, and goes on like it" (seed: u64) {
+  set_time_limit(120s)
+  var rng = random.new(seed), model = Model { room: 922 }
+  run = workload.generate(seed, 5000)
+  update_at = 1 + rng.below([500, 4000, 4000][rng.below(3)])
+  for step in run[..update_at] { model.log(step.event, step.time) }
+
+  var ring = Ring.load(old_image_of(model, start: rng.below(928)))
+  model.update_firmware()
+  for index, step in run[update_at..] {
+    if index % 100 == 0 {
+      expect ring.history() == model.history()
+      ring = Ring.load(ring.save())
+    }
+
+    ring.log(step.event, step.time)
+    model.log(step.event, step.time)
+  }
+
+  expect ring.history() == model.history()
+}
+
+test "an old record that's cleared at the very end takes no slot from those after it" {
+  var model = Model { room: 922 }
+  for code in u8(0)..17 { model.log(:fault(code), code) }
+  for index in 0..904 { model.log(:note(u8(index % 200)), 20) }
+  model.log(:cleared(0), 20)
+  expect Ring.load(old_image_of(model, start: 900)).history().entries[..16]
+    == List.filled_by(16, slot => Entry.carried(u8(slot + 1), u32(slot + 1)))
+}
+
+test "a fault is seen if an old image has it at all, and a clearing alone doesn't count" {
+  var model = Model { room: 922 }
+  model.log(:fault(1), 0)  // This is overwritten before the save.
+  model.log(:fault(2), 0)  // So is this, which leaves only its second occurrence.
+  for event in [Event.fault(2), :cleared(2), :cleared(1), :fault(3), :cleared(3)] {
+    model.log(event, 0)
+  }
+
+  for index in 0..917 { model.log(:note(u8(index % 200)), 20) }
+
+  history = Ring.load(old_image_of(model, start: 0)).history()
+  expect history.entries.all(entry => entry is :single(:note(_), _)) and history.untallied == [2, 3]
+}
+
+fn notes(count: Size, from: u32) -> List<Entry> {
+  List.filled_by(count, i => Entry.single(:note(u8(i % 200)), from + u32(i)))
+}
+
+test "reading an old image shows an original cause that loading has no room for" {
+  history = History.read(cleared_cause)
+  expect history.entries.size == 803 and history.overwritten == 0
+  expect history.entries[3..] == notes(800, from: 200_101)
+  expect "{history}".starts_with("""
+    Unresolved faults: 0
+    Faults seen: at least 1
+      fault 24, no tally
+    History, oldest first:
+      day 0 00:00:10  fault 24
+      day 0 00:01:40  100,000 x [note 1, note 2] until day 2 07:34:59
+      day 2 07:35:00  cleared 24
+      day 2 07:35:01  note 0
+    """)
+
+  expect Ring.load(cleared_cause).history().overwritten == 200_044
+}
+
+test "reading an old image gives a first record that loading has no slot for" {
+  history = History.read(seventeen_faults)
+  codes = List.filled_by(17, at => u8(at + 1))
+  expect history == History {
+    entries: codes.map(code => Entry.single(:fault(code), code)) + notes(800, from: 100),
+    overwritten: 0,
+    unresolved: codes.map(code => Unresolved { code, first_time: u32(code) }),
+    untallied: codes,
+    is_past_known: false,
+  }
+
+  expect "{history}".contains(
+    "\n  fault 17, since day 0 00:00:17\nFaults seen: at least 17\n  fault 1, no tally\n"
+  )
+}
+
+test "reading an old image reports just what the old version had overwritten" {
+  history = History.read(seventeen_overwritten)
+  expect history.entries[..16] == List.filled_by(16, at => Entry.carried(u8(at + 1), u32(at + 1)))
+  expect history.entries[16..] == notes(2000, from: 100).last_items(922)
+  expect history.unresolved.last() == Unresolved { code: 17, first_time: none }
+  expect "{history}".contains(
+    "\n  (1,079 events overwritten up to here)\n  day 0 00:19:38  note 78\n"
+  )
+}
+
+test "reading refuses what loading refuses, for the same reason" {
+  var damaged = copy cleared_cause
+  damaged[2047] ^= 1
+  expect History.read(cleared_cause[1..]) fails :wrong_size(2047)
+  expect History.read([u8(each(0, 0xff)); 2048]) fails :not_a_ring
+  expect History.read(damaged) fails :bad_checksum
+  expect Ring.load(damaged) fails :bad_checksum
+}
+
+test "reading an image of either version shows every record that was saved in it" (seed: u64) {
+  set_time_limit(120s)
+  var rng = random.new(seed), ring = Ring.new(), model = Model {}, old_model = Model { room: 922 }
+  for index, step in workload.generate(seed, 4000) {
+    ring.log(step.event, step.time)
+    model.log(step.event, step.time)
+    old_model.log(step.event, step.time)
+    if index % 400 != 0 { continue }
+
+    expect History.read(ring.save()) == model.history()
+    old_model.forget_tallies()
+    expect History.read(old_image_of(old_model, start: rng.below(928))) == old_model.history()
   }
 }

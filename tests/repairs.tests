@@ -1,6 +1,10 @@
-// Each test runs with and without a save and a load after every step.
-import faultring { Tally }
+// A repair logs its note, and drops its fault's tally.
+import faultring { Ring, Tally }
+import random
+import ./support/model { Model }
+import ./support/old_writer { old_image_of }
 import ./support/restarting { RestartingRing }
+import ./support/workload
 
 fn repaired_after_three_spells() -> RestartingRing {
   var restarting = RestartingRing.new()
@@ -153,4 +157,48 @@ test "clearing and repairing a fault that was carried erases when it began" {
       (46 events overwritten up to here)
       day 0 00:02:25  note 45
     """)
+}
+
+test "after an old image, a repair drops a tally once there is one" {
+  var model = Model { room: 922 }, restarting = RestartingRing.new()
+  model.log(:fault(7), 10)
+  model.log(:cleared(7), 20)
+  model.log(:cleared(9), 25)
+  restarting.ring = Ring.load(old_image_of(model, start: 0))
+  expect not restarting.record_repair(fault: 7, note: 200, time: 30)
+
+  restarting.log(:fault(7), 40)
+  restarting.log(:cleared(7), 50)
+  expect restarting.record_repair(fault: 7, note: 200, time: 60)
+  expect restarting.ring.logged == 7
+  expect restarting.seen() == ["Faults seen: at least 1", "  fault 7, no tally"]
+}
+
+test "the ring agrees with the plain version through repairs and restarts" (seed: u64) {
+  set_time_limit(120s)
+  var rng = random.new(seed), ring = Ring.new(), model = Model {}
+  for step in workload.generate(seed, 2500) {
+    ring.log(step.event, step.time)
+    model.log(step.event, step.time)
+    if rng.below(50) != 0 { continue }
+
+    // A long visit can drop every tally, and its notes fold.
+    note = u8(rng.below(20))
+    for _ in 0..[1, 1, 2, 30][rng.below(4)] {
+      listed = model.tallies.map(tally => tally.code)
+      fault = if rng.below(4) != 0 and rng.choice(listed) is some(code) {
+        code
+      } else {
+        u8(rng.below(256))
+      }
+
+      expect ring.record_repair(fault, note, step.time)
+        == model.record_repair(fault, note, step.time)
+      if rng.below(2) == 0 { ring = Ring.load(ring.save()) }
+    }
+
+    expect ring.history() == model.history()
+  }
+
+  expect ring.history() == model.history()
 }
