@@ -1,31 +1,22 @@
 // Repeating sequences become counts.
 import faultring { Event, Ring, Seconds }
 import random
-import ./support/model { Model }
-
-// A ring and its model, which are given the same events.
-data Pair { ring: Ring, model: Model }
-
-fn Pair.log(edit self, event: Event, gap: Seconds) {
-  time = @model.time +% gap
-  @ring.log(event, time)
-  @model.log(event, time)
-}
+import ./support/pair { Pair }
 
 // This gap needs both of its extra words, and so do nearly all of its multiples.
 const widest_gap: Seconds = 0x9e37_79b9
 
 // The padding moves the place where the ring's oldest record is cut.
 fn full_pair(padding: Size) -> Pair {
-  var pair = Pair { ring: Ring.new(), model: Model {} }
+  var pair = Pair.new()
   for index in 0..320 {
-    pair.log(
+    pair.log_after(
       if index % 40 == 15 { :fault(u8(index / 40)) } else { :note(u8(index % 251)) },
       widest_gap,
     )
   }
 
-  for code in 0..padding { pair.log(:note(u8(code)), 0) }
+  for code in 0..padding { pair.log_after(:note(u8(code)), 0) }
   pair
 }
 
@@ -50,18 +41,18 @@ test "a full ring agrees with the model as a fold passes 32,768 repeats, and is 
     // The header gains or changes a word when its count reaches each of these.
     is_near_change = [16, 32_768, 32_784].any(count => count <= repeat <= count + 2)
     for event in sequence {
-      pair.log(event, if is_near_change { widest_gap } else { usual_gap })
-      if is_near_change { expect pair.ring.history() == pair.model.history() }
+      pair.log_after(event, if is_near_change { widest_gap } else { usual_gap })
+      if is_near_change { pair.expect_same_history() }
     }
 
-    if is_near_change { pair.ring = Ring.load(pair.ring.save()) }
+    if is_near_change { pair.restart() }
   }
 
   expect pair.ring.history().entries.last() is some(:folded(fold)) and fold.repeats == 32_790
 
   // Each of these takes one word, so the fold is cut at every place that it can be.
   for index in 0..761 {
-    pair.log(:note(u8(10 + index % 200)), 1)
+    pair.log_after(:note(u8(10 + index % 200)), 1)
     if index >= 716 {
       expect Ring.load(pair.ring.save()).history() == pair.model.history()
     }

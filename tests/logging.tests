@@ -1,22 +1,21 @@
 // What a history has after any events, compared with the plain version and with the full log.
 import faultring { Event, Ring }
-import ./support/model { Model }
+import ./support/pair { Pair }
 import ./support/workload { Stamped }
 
 test "the ring agrees with a plain version" (seed: u64) {
   set_time_limit(120s)
-  var ring = Ring.new(), model = Model {}
+  var pair = Pair.new()
   for index, step in workload.generate(seed, 5000) {
-    ring.log(step.event, step.time)
-    model.log(step.event, step.time)
-    if index % 250 == 0 { expect ring.history() == model.history() }
+    pair.log(step.event, step.time)
+    if index % 250 == 0 { pair.expect_same_history() }
     if step.event is :fault(code) {
-      expect ring.tally(code) == model.tallies.first_where(tally => tally.code == code)
+      expect pair.ring.tally(code) == pair.model.tallies.first_where(tally => tally.code == code)
     }
   }
 
-  expect ring.history() == model.history()
-  expect ring.history().overwritten > 0
+  pair.expect_same_history()
+  expect pair.ring.history().overwritten > 0
 }
 
 // This knows nothing of when the ring folds or overwrites, so it can't share a mistake about that.

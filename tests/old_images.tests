@@ -3,6 +3,7 @@ import faultring { Entry, Event, History, Ring, Unresolved }
 import random
 import ./support/model { Model }
 import ./support/old_writer { old_image_of }
+import ./support/pair { Pair }
 import ./support/real_images {
   cleared_cause, full, seventeen_faults, seventeen_overwritten, three_events,
 }
@@ -79,19 +80,18 @@ test "an old image opens as the plain version does, and goes on like it" (seed: 
   update_at = 1 + rng.below([500, 4000, 4000][rng.below(3)])
   for step in run[..update_at] { model.log(step.event, step.time) }
 
-  var ring = Ring.load(old_image_of(model, start: rng.below(928)))
-  model.update_firmware()
+  var pair = Pair { ring: Ring.load(old_image_of(model, start: rng.below(928))), model }
+  pair.model.update_firmware()
   for index, step in run[update_at..] {
     if index % 100 == 0 {
-      expect ring.history() == model.history()
-      ring = Ring.load(ring.save())
+      pair.expect_same_history()
+      pair.restart()
     }
 
-    ring.log(step.event, step.time)
-    model.log(step.event, step.time)
+    pair.log(step.event, step.time)
   }
 
-  expect ring.history() == model.history()
+  pair.expect_same_history()
 }
 
 test "an old record that's cleared at the very end takes no slot from those after it" {
@@ -176,14 +176,13 @@ test "reading refuses what loading refuses, for the same reason" {
 
 test "reading an image of either version shows every record that was saved in it" (seed: u64) {
   set_time_limit(120s)
-  var rng = random.new(seed), ring = Ring.new(), model = Model {}, old_model = Model { room: 922 }
+  var rng = random.new(seed), pair = Pair.new(), old_model = Model { room: 922 }
   for index, step in workload.generate(seed, 4000) {
-    ring.log(step.event, step.time)
-    model.log(step.event, step.time)
+    pair.log(step.event, step.time)
     old_model.log(step.event, step.time)
     if index % 400 != 0 { continue }
 
-    expect History.read(ring.save()) == model.history()
+    expect History.read(pair.ring.save()) == pair.model.history()
     old_model.forget_tallies()
     expect History.read(old_image_of(old_model, start: rng.below(928))) == old_model.history()
   }

@@ -3,6 +3,7 @@ import faultring { Ring, Tally }
 import random
 import ./support/model { Model }
 import ./support/old_writer { old_image_of }
+import ./support/pair { Pair }
 import ./support/restarting { RestartingRing }
 import ./support/workload
 
@@ -176,29 +177,27 @@ test "after an old image, a repair drops a tally once there is one" {
 
 test "the ring agrees with the plain version through repairs and restarts" (seed: u64) {
   set_time_limit(120s)
-  var rng = random.new(seed), ring = Ring.new(), model = Model {}
+  var rng = random.new(seed), pair = Pair.new()
   for step in workload.generate(seed, 2500) {
-    ring.log(step.event, step.time)
-    model.log(step.event, step.time)
+    pair.log(step.event, step.time)
     if rng.below(50) != 0 { continue }
 
     // A long visit can drop every tally, and its notes fold.
     note = u8(rng.below(20))
     for _ in 0..[1, 1, 2, 30][rng.below(4)] {
-      listed = model.tallies.map(tally => tally.code)
+      listed = pair.model.tallies.map(tally => tally.code)
       fault = if rng.below(4) != 0 and rng.choice(listed) is some(code) {
         code
       } else {
         u8(rng.below(256))
       }
 
-      expect ring.record_repair(fault, note, step.time)
-        == model.record_repair(fault, note, step.time)
-      if rng.below(2) == 0 { ring = Ring.load(ring.save()) }
+      pair.record_repair(fault, note, step.time)
+      if rng.below(2) == 0 { pair.restart() }
     }
 
-    expect ring.history() == model.history()
+    pair.expect_same_history()
   }
 
-  expect ring.history() == model.history()
+  pair.expect_same_history()
 }
