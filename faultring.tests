@@ -1,9 +1,5 @@
 import bytes
-
-// Logs notes that never fold, a second apart.
-fn Ring.log_noise(edit self, count: Size) {
-  for _ in 0..count { @log(:note(u8(@logged % 251)), @journal.tape.end_time +% 1) }
-}
+import ./tests/support/workload { log_noise, log_repeats, noise, ring_after }
 
 test "a new ring has no history" {
   history = Ring.new().history()
@@ -26,16 +22,14 @@ test "events keep their order and their times when the clock is set back" {
 
 test "a full ring overwrites its oldest events" {
   var ring = Ring.new()
-  ring.log_noise(1000)
+  log_noise(edit ring, 1000)
   history = ring.history()
   expect history.entries.size == 758 and history.overwritten == 242
-  expect history.entries[0] == :single(:note(242), 243)
+  expect history.entries[0] == :single(:note(42), 243)
 }
 
 test "a ring holds 253 events that are a week apart" {
-  var ring = Ring.new()
-  for i in u32(0)..1000 { ring.log(:note(u8(i % 200)), 600_000 * i) }
-  history = ring.history()
+  history = ring_after(noise(1000, from: 0, gap: 600_000)).history()
   expect history.entries.size == 253 and history.overwritten == 747
   expect history.entries.all(entry => entry is :single(_, _))
   expect "{history}".contains("overwritten up to here)\n  day 5187 12:00:00  note 147\n")
@@ -53,13 +47,6 @@ test "a fault is unresolved until it's cleared" {
   expect not ring.is_unresolved(7)
 }
 
-// Logs a sequence over and over, with the same gap before each event.
-fn Ring.log_repeats(edit self, sequence: [Event], repeats: Size, gap: Seconds = 1) {
-  for _ in 0..repeats {
-    for event in sequence { @log(event, @journal.tape.end_time +% gap) }
-  }
-}
-
 fn Ring.expanded(self) -> List<Event> {
   var events = List<Event>()
   for entry in @history().entries { entry.expand(event => events.push(event)) }
@@ -71,7 +58,7 @@ test "a repeating sequence becomes a count with its first and last times" {
   gap = u32(each(0, 1, 31, 32, 600_000))
   var ring = Ring.new()
   ring.log(:note(9), 100)
-  ring.log_repeats(sequence, 1000, gap)
+  log_repeats(edit ring, sequence, 1000, gap)
   ring.log(:note(1), 7)
   expect ring.history().entries == [
     :single(:note(9), 100),
@@ -94,8 +81,8 @@ test "every short sequence of two events folds, whatever was repeating before it
     for bits in 0..1 << period {
       sequence = notes_from_bits(bits, period)
       var ring = Ring.new()
-      ring.log_repeats(earlier, earlier_count / 16)
-      ring.log_repeats(sequence, 40)
+      log_repeats(edit ring, earlier, earlier_count / 16)
+      log_repeats(edit ring, sequence, 40)
       expect ring.history().entries.any(entry => entry.event_count() > 40 * period - 24)
       expect ring.expanded()
         == List.filled(earlier_count / 16, earlier).join([]) + List.filled(40, sequence).join([])
@@ -105,7 +92,7 @@ test "every short sequence of two events folds, whatever was repeating before it
 
 test "a full count is followed by a new fold, and no repeat is lost" {
   var ring = Ring.new()
-  ring.log_repeats([:note(1)], 12)
+  log_repeats(edit ring, [:note(1)], 12)
 
   // This stands in for 67 million more.
   last = ring.journal.tape.pop()
@@ -116,7 +103,7 @@ test "a full count is followed by a new fold, and no repeat is lost" {
 
   is_reloaded = each(false, true)
   for _ in 0..21 {
-    ring.log_repeats([:note(1)], 1)
+    log_repeats(edit ring, [:note(1)], 1)
     if is_reloaded { ring = Ring.load(ring.save()) }
   }
 
@@ -126,12 +113,12 @@ test "a full count is followed by a new fold, and no repeat is lost" {
 
 test "a fold that's overwritten loses its count first, and then its last repeat" {
   var ring = Ring.new()
-  ring.log_repeats([:note(254), :note(255)], 500)
+  log_repeats(edit ring, [:note(254), :note(255)], 500)
 
   // The fold takes five words: two for its header, one for a long gap and two for its events.
-  ring.log_noise(758 - 5)
+  log_noise(edit ring, 758 - 5)
   expect ring.history().overwritten == 0
-  ring.log_noise(1)
+  log_noise(edit ring, 1)
   expect ring.history().overwritten == 998
   expect ring.history().entries[..2] == [:single(:note(254), 999), :single(:note(255), 1000)]
 }
@@ -170,7 +157,7 @@ test "a fault's first record is carried until the fault is cleared" {
   ring.log(:fault(24), 5000)
   ring.log(:fault(15), 40)  // The clock was set back.
   ring.log(:fault(24), 50)
-  ring.log_noise(5000)
+  log_noise(edit ring, 5000)
   expect ring.history().entries[..2] == [:carried(24, 5000), :carried(15, 40)]
   expect ring.expanded()[..2] == [:fault(24), :fault(15)]
   expect ring.history().unresolved
@@ -182,16 +169,16 @@ test "a fault's first record is carried until the fault is cleared" {
 
 test "a fault that was cleared and came back is carried from when it came back" {
   var ring = Ring.new()
-  ring.log_repeats([:fault(3), :cleared(3), :fault(3), :fault(3)], 1, gap: 10)
-  ring.log_noise(1000)
+  log_repeats(edit ring, [:fault(3), :cleared(3), :fault(3), :fault(3)], 1, gap: 10)
+  log_noise(edit ring, 1000)
   expect ring.carried_entries() == [:carried(3, 30)]
 }
 
 test "a first record in the middle of a fold is carried with its exact time" {
   var ring = Ring.new()
-  ring.log_repeats([:cleared(1), :fault(1), :cleared(2), :fault(2), :note(0)], 1000, gap: 10)
+  log_repeats(edit ring, [:cleared(1), :fault(1), :cleared(2), :fault(2), :note(0)], 1000, gap: 10)
   expect ring.history().entries is [:folded(_)]
-  ring.log_noise(1000)
+  log_noise(edit ring, 1000)
   expect ring.carried_entries() == [:carried(1, 49_970), :carried(2, 49_990)]
 }
 
@@ -203,7 +190,7 @@ fn ring_with_faults(count: Size) -> Ring {
 
 test "with every fault unresolved, the oldest 16 are carried and new events lose no room" {
   var ring = ring_with_faults(256)
-  ring.log_noise(2000)
+  log_noise(edit ring, 2000)
   history = ring.history()
   expect history.entries[..16] == List.filled_by(16, code => Entry.carried(u8(code), u32(code)))
   expect history.entries.size == 16 + 758
@@ -212,18 +199,18 @@ test "with every fault unresolved, the oldest 16 are carried and new events lose
 
 test "once a first record is lost, a later occurrence doesn't take its place" {
   var ring = ring_with_faults(17)
-  ring.log_noise(1000)
-  ring.log_repeats([:cleared(0), :fault(16)], 1)
-  ring.log_noise(each(0, 1000))
+  log_noise(edit ring, 1000)
+  log_repeats(edit ring, [:cleared(0), :fault(16)], 1)
+  log_noise(edit ring, each(0, 1000))
   expect ring.carried_entries().size == 15
   expect ring.history().unresolved.last() == Unresolved { code: 16, first_time: none }
 }
 
 test "a slot can be used by the very record that its clearing pushes out" {
   var ring = ring_with_faults(17)
-  ring.log_noise(757)
+  log_noise(edit ring, 757)
   expect ring.history().entries[15..17] == [:carried(15, 15), :single(:fault(16), 16)]
-  ring.log_repeats([:cleared(4)], 1)
+  log_repeats(edit ring, [:cleared(4)], 1)
   expect ring.history().entries[14..16] == [:carried(15, 15), :carried(16, 16)]
 }
 

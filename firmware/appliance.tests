@@ -1,4 +1,6 @@
+import ../tests/support/damage { flip_bit }
 import ../tests/support/real_images { three_events }
+import ../tests/support/workload { noise }
 
 type Written = Int where 0 <= it <= image_size
 
@@ -118,7 +120,10 @@ fn Appliance.go_through(edit self, happening: Happening) {
       @raise(fault, 0)
       if are_cleared { @clear(fault, 0) }
     }
-    :noise => for index in 0..800 { @note(u8(index % 200), 0) }
+    :noise => for step in noise(800, from: 0, gap: 0) {
+      :note(code) = step.event else panic("noise is only notes")
+      @note(code, step.time)
+    }
     :save => @save()
     :restart => @restart()
   }
@@ -276,7 +281,7 @@ fn locked_out_and_saved() -> Appliance {
 // Returns the appliance that would start if this bit went bad, and leaves the memory as it is.
 fn start_with_bad_bit(place: Place, bit: Size) -> Appliance {
   var places = Memory.places
-  places[place][bit / 8] ^= u8(1) << (bit % 8)
+  flip_bit(edit places[place], bit)
   with Memory = FakeMemory { places } { Appliance.start_up() }
 }
 

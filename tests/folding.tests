@@ -2,6 +2,7 @@
 import faultring { Event, Ring, Seconds }
 import random
 import ./support/pair { Pair }
+import ./support/workload { noise, ring_after }
 
 // This gap needs both of its extra words, and so do nearly all of its multiples.
 const widest_gap: Seconds = 0x9e37_79b9
@@ -9,11 +10,8 @@ const widest_gap: Seconds = 0x9e37_79b9
 // The padding moves the place where the ring's oldest record is cut.
 fn full_pair(padding: Size) -> Pair {
   var pair = Pair.new()
-  for index in 0..320 {
-    pair.log_after(
-      if index % 40 == 15 { :fault(u8(index / 40)) } else { :note(u8(index % 251)) },
-      widest_gap,
-    )
+  for index, step in noise(320, from: widest_gap, gap: widest_gap) {
+    pair.log(if index % 40 == 15 { :fault(u8(index / 40)) } else { step.event }, step.time)
   }
 
   for code in 0..padding { pair.log_after(:note(u8(code)), 0) }
@@ -51,8 +49,8 @@ test "a full ring agrees with the model as a fold passes 32,768 repeats, and is 
   expect pair.ring.history().entries.last() is some(:folded(fold)) and fold.repeats == 32_790
 
   // Each of these takes one word, so the fold is cut at every place that it can be.
-  for index in 0..761 {
-    pair.log_after(:note(u8(10 + index % 200)), 1)
+  for index, step in noise(761, from: pair.model.time +% 1) {
+    pair.log(step.event, step.time)
     if index >= 716 {
       expect Ring.load(pair.ring.save()).history() == pair.model.history()
     }
@@ -70,8 +68,7 @@ test "a sequence that repeats for months pushes out only a few events" (seed: u6
       [Event.note(code), :fault(code), :cleared(code)][rng.below(3)]
     })
 
-    var ring = Ring.new(), time = Seconds(0)
-    for index in 0..758 { ring.log(:note(u8(index % 251)), time) }
+    var ring = ring_after(noise(758, from: 0, gap: 0)), time = Seconds(0)
     for index in 0..3000 {
       time += u32(rng.below(7200))
       ring.log(sequence[index % period], time)

@@ -1,13 +1,8 @@
 import crc
 import faultring { BadImage, History, Ring, Tally }
 import random
-import ./support/workload
-
-fn ring_after(seed: u64, count: Size) -> Ring {
-  var ring = Ring.new()
-  for step in workload.generate(seed, count) { ring.log(step.event, step.time) }
-  ring
-}
+import ./support/damage { expect_any_flipped_bit_is_refused }
+import ./support/workload { generate, log_all, noise, ring_after }
 
 fn mend_checksum(edit image: [u8]) { image.store_le32(4, crc.crc32(0, image[8..])) }
 
@@ -113,6 +108,10 @@ test "a tally that would pass its limit is partial, even after a save" {
   }
 }
 
+fn count_changed(before: [u8; 2048], after: [u8; 2048]) -> Int {
+  List.filled_by(2048, at => Int(before[at] != after[at])).sum()
+}
+
 test "a fault that comes again changes few bytes of the image" {
   var ring = Ring.new()
   for code in u8(0)..16 { ring.log(:fault(code), 1000 * u32(code)) }
@@ -121,7 +120,7 @@ test "a fault that comes again changes few bytes of the image" {
   after = ring.save()
 
   // Those are the checksum, the two totals, one word, the ages, and the tally's count and time.
-  expect List.filled_by(2048, at => Int(before[at] != after[at])).sum() <= 4 + 2 + 2 + 16 + 3
+  expect count_changed(before, after) <= 4 + 2 + 2 + 16 + 3
 }
 
 test "a repair changes few bytes of the image, whichever place it frees" {
@@ -135,13 +134,13 @@ test "a repair changes few bytes of the image, whichever place it frees" {
 
   // Those are the checksum, the three totals, one word, a fault's bit, the ages, and the code and
   // times of the one tally that moves.
-  expect List.filled_by(2048, at => Int(before[at] != after[at])).sum() <= 4 + 3 + 2 + 1 + 15 + 9
+  expect count_changed(before, after) <= 4 + 3 + 2 + 1 + 15 + 9
 }
 
 test "five bytes change in nearly every save, so writing only the changes saves no wear" {
   var ring = Ring.new(), places = [ring.save(); 2], changes = [0; 2048]
-  for index in 0..2000 {
-    ring.log(:note(u8(index % 200)), u32(index))
+  for index, step in noise(2000, from: 0) {
+    ring.log(step.event, step.time)
     image = ring.save()
     for at, byte in image { changes[at] += Int(byte != places[index % 2][at]) }
     places[index % 2] = image
@@ -155,7 +154,7 @@ test "five bytes change in nearly every save, so writing only the changes saves 
 test "saving and loading changes nothing that happens afterward" (seed: u64) {
   set_time_limit(120s)
   var steady = Ring.new(), restarted = Ring.load(Ring.new().save())
-  for index, step in workload.generate(seed, 2500) {
+  for index, step in generate(seed, 2500) {
     steady.log(step.event, step.time)
     restarted.log(step.event, step.time)
     if index % 17 == 0 {
@@ -170,7 +169,7 @@ test "saving and loading changes nothing that happens afterward" (seed: u64) {
 test "a ring loads when an overwritten header has left a long run unfolded" {
   var ring = Ring.new()
   for code in ("baaaaaaa".repeat(3) + "aaaaaa").bytes { ring.log(:note(code), 0) }
-  for index in 0..758 - 14 { ring.log(:note(u8(index % 50)), 0) }
+  log_all(edit ring, noise(758 - 14, from: 0, gap: 0))
   expect ring.history().entries[1..14].all(entry => entry == :single(:note('a'), 0))
   expect Ring.load(ring.save()).history() == ring.history()
 }
@@ -182,16 +181,11 @@ test "blank memory and the wrong size are refused" {
 }
 
 test "any one flipped bit is refused" {
-  var image = ring_after(1, 3000).save()
-  for bit in 0..8 * 2048 {
-    image[bit / 8] ^= u8(1) << (bit % 8)
-    expect Ring.load(image) fails :not_a_ring | :bad_checksum
-    image[bit / 8] ^= u8(1) << (bit % 8)
-  }
+  expect_any_flipped_bit_is_refused(ring_after(generate(1, 3000)).save())
 }
 
 test "a save that's cut off partway is refused" {
-  (before, after) = (ring_after(1, 3000).save(), ring_after(1, 4000).save())
+  (before, after) = (ring_after(generate(1, 3000)).save(), ring_after(generate(1, 4000)).save())
   for written in 0..2048 {
     torn = after[..written] + before[written..]
     if torn != before[..] and torn != after[..] { expect Ring.load(torn) fails :bad_checksum }
@@ -232,8 +226,8 @@ test "fields that are out of range are refused" {
 test "a forged image is refused, or else gives a ring that works" (seed: u64) {
   set_time_limit(120s)
   var rng = random.new(seed)
-  original = ring_after(seed, 1 << rng.below(13)).save()
-  later = workload.generate(seed, 300)
+  original = ring_after(generate(seed, 1 << rng.below(13))).save()
+  later = generate(seed, 300)
   for _ in 0..30 {
     var image = copy original
     for _ in 0..=rng.below(4) {
@@ -243,7 +237,7 @@ test "a forged image is refused, or else gives a ring that works" (seed: u64) {
     mend_checksum(edit image)
     var ring = Ring.load(image) catch :inconsistent { continue }
     expect ring.history().overwritten >= 0
-    for step in later { ring.log(step.event, step.time) }
+    log_all(edit ring, later)
     expect Ring.load(ring.save()).history() == ring.history()
   }
 }

@@ -1,12 +1,12 @@
 // What a history has after any events, compared with the plain version and with the full log.
 import faultring { Event, Ring }
 import ./support/pair { Pair }
-import ./support/workload { Stamped }
+import ./support/workload { Stamped, generate, ring_after }
 
 test "the ring agrees with a plain version" (seed: u64) {
   set_time_limit(120s)
   var pair = Pair.new()
-  for index, step in workload.generate(seed, 5000) {
+  for index, step in generate(seed, 5000) {
     pair.log(step.event, step.time)
     if index % 250 == 0 { pair.expect_same_history() }
     if step.event is :fault(code) {
@@ -20,11 +20,8 @@ test "the ring agrees with a plain version" (seed: u64) {
 
 // This knows nothing of when the ring folds or overwrites, so it can't share a mistake about that.
 test "after the carried records, the history is exactly the end of the full log" (seed: u64) {
-  run = workload.generate(seed, 5000)
-  var ring = Ring.new()
-  for step in run { ring.log(step.event, step.time) }
-
-  history = ring.history()
+  run = generate(seed, 5000)
+  history = ring_after(run).history()
   var at = history.overwritten
   for entry in history.entries {
     original = run[at..at + entry.event_count()]

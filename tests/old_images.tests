@@ -1,13 +1,18 @@
 // Images from before there were tallies still load, and a technician can read all that they hold.
-import faultring { Entry, Event, History, Ring, Unresolved }
+import faultring { Entry, Event, History, Ring, Seconds, Unresolved }
 import random
+import ./support/damage { expect_any_flipped_bit_is_refused }
 import ./support/model { Model }
 import ./support/old_writer { old_image_of }
 import ./support/pair { Pair }
 import ./support/real_images {
   cleared_cause, full, seventeen_faults, seventeen_overwritten, three_events,
 }
-import ./support/workload
+import ./support/workload { generate, noise }
+
+fn noise_entries(count: Size, from: Seconds) -> List<Entry> {
+  noise(count, from).map(step => Entry.single(step.event, step.time))
+}
 
 test "an old image that fits keeps all its entries" {
   expect Ring.load(three_events).history().entries
@@ -41,7 +46,7 @@ test "an old image has no tallies, and all that come later are partial" {
 test "a full old image loses its oldest notes, and carries its fault" {
   ring = Ring.load(full)
   history = ring.history()
-  notes = List.filled_by(921, at => Entry.single(:note(u8((at + 1) % 200)), u32(11 + at)))
+  notes = noise_entries(922, from: 10)[1..]
   expect ring.logged == 922 and history.overwritten == 921 - 758
   expect history.unresolved == [Unresolved { code: 24, first_time: 10 }]
   expect history.entries[0] == :carried(24, 10) and history.entries[1..] == notes.last_items(758)
@@ -49,14 +54,7 @@ test "a full old image loses its oldest notes, and carries its fault" {
   expect Ring.load(ring.save()).history() == history
 }
 
-test "an old image with any one bit flipped is refused" {
-  var image = copy full
-  for bit in 0..8 * 2048 {
-    image[bit / 8] ^= u8(1) << (bit % 8)
-    expect Ring.load(image) fails :not_a_ring | :bad_checksum
-    image[bit / 8] ^= u8(1) << (bit % 8)
-  }
-}
+test "an old image with any one bit flipped is refused" { expect_any_flipped_bit_is_refused(full) }
 
 test "the first save over an old image is refused if it's cut off, from either end" {
   old_image = each(three_events, full)
@@ -76,9 +74,9 @@ test "the first save over an old image is refused if it's cut off, from either e
 test "an old image opens as the plain version does, and goes on like it" (seed: u64) {
   set_time_limit(120s)
   var rng = random.new(seed), model = Model { room: 922 }
-  run = workload.generate(seed, 5000)
+  run = generate(seed, 5000)
   update_at = 1 + rng.below([500, 4000, 4000][rng.below(3)])
-  for step in run[..update_at] { model.log(step.event, step.time) }
+  model.log_all(run[..update_at])
 
   var pair = Pair { ring: Ring.load(old_image_of(model, start: rng.below(928))), model }
   pair.model.update_firmware()
@@ -97,7 +95,7 @@ test "an old image opens as the plain version does, and goes on like it" (seed: 
 test "an old record that's cleared at the very end takes no slot from those after it" {
   var model = Model { room: 922 }
   for code in u8(0)..17 { model.log(:fault(code), code) }
-  for index in 0..904 { model.log(:note(u8(index % 200)), 20) }
+  model.log_all(noise(904, from: 20, gap: 0))
   model.log(:cleared(0), 20)
   expect Ring.load(old_image_of(model, start: 900)).history().entries[..16]
     == List.filled_by(16, slot => Entry.carried(u8(slot + 1), u32(slot + 1)))
@@ -111,20 +109,16 @@ test "a fault is seen if an old image has it at all, and a clearing alone doesn'
     model.log(event, 0)
   }
 
-  for index in 0..917 { model.log(:note(u8(index % 200)), 20) }
+  model.log_all(noise(917, from: 20, gap: 0))
 
   history = Ring.load(old_image_of(model, start: 0)).history()
   expect history.entries.all(entry => entry is :single(:note(_), _)) and history.untallied == [2, 3]
 }
 
-fn notes(count: Size, from: u32) -> List<Entry> {
-  List.filled_by(count, i => Entry.single(:note(u8(i % 200)), from + u32(i)))
-}
-
 test "reading an old image shows an original cause that loading has no room for" {
   history = History.read(cleared_cause)
   expect history.entries.size == 803 and history.overwritten == 0
-  expect history.entries[3..] == notes(800, from: 200_101)
+  expect history.entries[3..] == noise_entries(800, from: 200_101)
   expect "{history}".starts_with("""
     Unresolved faults: 0
     Faults seen: at least 1
@@ -143,7 +137,7 @@ test "reading an old image gives a first record that loading has no slot for" {
   history = History.read(seventeen_faults)
   codes = List.filled_by(17, at => u8(at + 1))
   expect history == History {
-    entries: codes.map(code => Entry.single(:fault(code), code)) + notes(800, from: 100),
+    entries: codes.map(code => Entry.single(:fault(code), code)) + noise_entries(800, from: 100),
     overwritten: 0,
     unresolved: codes.map(code => Unresolved { code, first_time: u32(code) }),
     untallied: codes,
@@ -158,7 +152,7 @@ test "reading an old image gives a first record that loading has no slot for" {
 test "reading an old image reports just what the old version had overwritten" {
   history = History.read(seventeen_overwritten)
   expect history.entries[..16] == List.filled_by(16, at => Entry.carried(u8(at + 1), u32(at + 1)))
-  expect history.entries[16..] == notes(2000, from: 100).last_items(922)
+  expect history.entries[16..] == noise_entries(2000, from: 100).last_items(922)
   expect history.unresolved.last() == Unresolved { code: 17, first_time: none }
   expect "{history}".contains(
     "\n  (1,079 events overwritten up to here)\n  day 0 00:19:38  note 78\n"
@@ -177,7 +171,7 @@ test "reading refuses what loading refuses, for the same reason" {
 test "reading an image of either version shows every record that was saved in it" (seed: u64) {
   set_time_limit(120s)
   var rng = random.new(seed), pair = Pair.new(), old_model = Model { room: 922 }
-  for index, step in workload.generate(seed, 4000) {
+  for index, step in generate(seed, 4000) {
     pair.log(step.event, step.time)
     old_model.log(step.event, step.time)
     if index % 400 != 0 { continue }

@@ -5,7 +5,7 @@ import ./support/model { Model }
 import ./support/old_writer { old_image_of }
 import ./support/pair { Pair }
 import ./support/restarting { RestartingRing }
-import ./support/workload
+import ./support/workload { generate, noise }
 
 fn repaired_after_three_spells() -> RestartingRing {
   var restarting = RestartingRing.new()
@@ -143,7 +143,7 @@ test "an unresolved fault keeps its tally, until it's cleared and then repaired"
 test "clearing and repairing a fault that was carried erases when it began" {
   var restarting = RestartingRing.new()
   restarting.log(:fault(24), 10)
-  for i in u32(0)..800 { restarting.log(:note(u8(i % 200)), 100 + i) }
+  restarting.log_all(noise(800, from: 100))
   expect restarting.ring.history().entries[0] == :carried(24, 10)
   expect restarting.ring.history().overwritten == 42
 
@@ -178,7 +178,7 @@ test "after an old image, a repair drops a tally once there is one" {
 test "the ring agrees with the plain version through repairs and restarts" (seed: u64) {
   set_time_limit(120s)
   var rng = random.new(seed), pair = Pair.new()
-  for step in workload.generate(seed, 2500) {
+  for step in generate(seed, 2500) {
     pair.log(step.event, step.time)
     if rng.below(50) != 0 { continue }
 

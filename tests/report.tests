@@ -1,5 +1,5 @@
 import faultring { Entry, Fold, History, Ring, Tally, Unresolved, day_and_time }
-import ./support/workload
+import ./support/workload { generate, ring_after }
 
 test day_and_time {
   0           => "day 0 00:00:00"
@@ -62,9 +62,7 @@ test "even one overwritten event is reported" {
 
 // Generated runs have more faults than slots, and clocks that go backward.
 test "a report has a line for each fault and each entry, in the history's order" (seed: u64) {
-  var ring = Ring.new()
-  for step in workload.generate(seed, 5000) { ring.log(step.event, step.time) }
-  history = ring.history()
+  history = ring_after(generate(seed, 5000)).history()
 
   report = history.report(event => "{event}", time => "@{time}")
   (above, below) = report.cut_text("\nHistory, oldest first:\n")

@@ -1,6 +1,7 @@
 // Each test runs with and without a save and a load after every event.
 import faultring { Tally }
 import ./support/restarting { RestartingRing }
+import ./support/workload { noise }
 
 test "notes and clearings make no tally" {
   var restarting = RestartingRing.new()
@@ -46,7 +47,7 @@ test "a tally counts folded occurrences, and outlasts them" {
     restarting.ring.log(:cleared(3), 60 * i + 5)
   }
 
-  for i in u32(1)..=2000 { restarting.log(:note(u8(i % 200)), 7_000_000 + i) }
+  restarting.log_all(noise(2000, from: 7_000_001))
   expect restarting.ring.history().entries.all(entry => entry is :single(:note(_), _))
   expect restarting.report().starts_with("""
     Unresolved faults: 0

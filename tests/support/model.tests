@@ -1,6 +1,7 @@
 // A plain version of the ring, which is made of lists. It checks the package, so it shares no code
 // or constants with it.
 import faultring { Entry, Event, Fold, History, Seconds, Tally, Unresolved }
+import ./workload { Stamped }
 
 pub data Logged { number: Size, event: Event, is_first: Bool, time: Seconds, gap: Seconds }
 
@@ -61,6 +62,10 @@ pub fn Model.log(edit self, event: Event, time: Seconds) {
   @insert(@groups.size, Group { events: [logged] })
   @fold()
   @make_room()
+}
+
+pub fn Model.log_all(edit self, run: [Stamped]) {
+  for step in run { @log(step.event, step.time) }
 }
 
 fn Model.tally(edit self, code: u8, time: Seconds, is_first: Bool) {

@@ -1,6 +1,7 @@
 // A ring that may restart. A test that uses it runs with and without a save and a load after every
 // event.
 import faultring { Event, Ring, Seconds }
+import ./workload { Stamped }
 
 pub data RestartingRing { ring: Ring, restarts: Bool }
 
@@ -11,6 +12,10 @@ pub fn RestartingRing.new() -> RestartingRing {
 pub fn RestartingRing.log(edit self, event: Event, time: Seconds) {
   @ring.log(event, time)
   if @restarts { @ring = Ring.load(@ring.save()) }
+}
+
+pub fn RestartingRing.log_all(edit self, run: [Stamped]) {
+  for step in run { @log(step.event, step.time) }
 }
 
 pub fn RestartingRing.record_repair(edit self, fault: u8, note: u8, time: Seconds) -> Bool {

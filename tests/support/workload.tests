@@ -1,5 +1,5 @@
 // Long runs of events. Generated lists are too short to fill the ring, and seldom repeat.
-import faultring { Event, Seconds }
+import faultring { Event, Ring, Seconds }
 import random
 
 pub data Stamped { event: Event, time: Seconds }
@@ -28,4 +28,47 @@ fn any_event(edit rng: random.Rng, codes: Size, clear_percent: Size) -> Event {
   code = u8(rng.below(1 + rng.below(codes)))
   roll = rng.below(100)
   if roll < clear_percent { :cleared(code) } else if roll < 60 { :fault(code) } else { :note(code) }
+}
+
+// Notes 0 to 199 in turn, which never fold. The first is at `from`.
+pub fn noise(count: Size, from: Seconds, gap: Seconds = 1) -> List<Stamped> {
+  List.filled_by(count, index => Stamped {
+    event: :note(u8(index % 200)),
+    time: from +% gap *% u32(index),
+  })
+}
+
+pub fn log_all(edit ring: Ring, run: [Stamped]) {
+  for step in run { ring.log(step.event, step.time) }
+}
+
+pub fn ring_after(run: [Stamped]) -> Ring {
+  var ring = Ring.new()
+  log_all(edit ring, run)
+  ring
+}
+
+// Logs noise a second apart, after whatever the ring has.
+pub fn log_noise(edit ring: Ring, count: Size) {
+  log_all(edit ring, noise(count, from: last_time(ring) +% 1))
+}
+
+// Logs a sequence over and over, with the same gap before each event.
+pub fn log_repeats(edit ring: Ring, sequence: [Event], repeats: Size, gap: Seconds = 1) {
+  var time = last_time(ring)
+  for _ in 0..repeats {
+    for event in sequence {
+      time +%= gap
+      ring.log(event, time)
+    }
+  }
+}
+
+fn last_time(ring: Ring) -> Seconds {
+  history = ring.history()
+  newest = history.entries.last() else return 0
+  match newest {
+    :carried(_, time) | :single(_, time) => time
+    :folded(fold) => fold.last_time
+  }
 }
