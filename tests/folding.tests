@@ -1,8 +1,82 @@
 // Repeating sequences become counts.
-import faultring { Event, Ring, Seconds }
+import faultring { Event, Fold, Ring, Seconds }
 import random
 import ./support/pair { Pair }
-import ./support/workload { noise, ring_after }
+import ./support/workload { expanded, log_noise, log_repeats, noise, ring_after }
+
+test "a repeating sequence becomes a count with its first and last times" {
+  sequence: List<Event> = [:note(1), :note(1), :note(2)]
+  gap = u32(each(0, 1, 31, 32, 600_000))
+  var ring = Ring.new()
+  ring.log(:note(9), 100)
+  log_repeats(edit ring, sequence, 1000, gap)
+  ring.log(:note(1), 7)
+  expect ring.history().entries == [
+    :single(:note(9), 100),
+    :folded(Fold { sequence, repeats: 1000, first_time: 100 + gap, last_time: 100 + 3000 * gap }),
+    :single(:note(1), 7),
+  ]
+}
+
+fn notes_from_bits(bits: Size, count: Size) -> List<Event> {
+  List.filled_by(count, index => Event.note(u8((bits >> index) & 1)))
+}
+
+test "every short sequence of two events folds, whatever was repeating before it" (
+  earlier_bits: u8,
+  earlier_count: u8,
+) {
+  set_time_limit(120s)
+  earlier = notes_from_bits(earlier_bits, earlier_count % 9)
+  for period in 1..=8 {
+    for bits in 0..1 << period {
+      sequence = notes_from_bits(bits, period)
+      var ring = Ring.new()
+      log_repeats(edit ring, earlier, earlier_count / 16)
+      log_repeats(edit ring, sequence, 40)
+      expect ring.history().entries.any(entry => entry.event_count() > 40 * period - 24)
+      expect expanded(ring)
+        == List.filled(earlier_count / 16, earlier).join([]) + List.filled(40, sequence).join([])
+    }
+  }
+}
+
+test "a fold that's overwritten loses its count first, and then its last repeat" {
+  var ring = Ring.new()
+  log_repeats(edit ring, [:note(254), :note(255)], 500)
+
+  // The fold takes five words: two for its header, one for a long gap and two for its events.
+  log_noise(edit ring, 758 - 5)
+  expect ring.history().overwritten == 0
+  log_noise(edit ring, 1)
+  expect ring.history().overwritten == 998
+  expect ring.history().entries[..2] == [:single(:note(254), 999), :single(:note(255), 1000)]
+}
+
+test "one note an hour among retries makes a fold each hour, and flushes the history in four days" {
+  var ring = Ring.new()
+  ring.log(:note(99), 0)
+  for minute in u32(1)..=5760 {
+    ring.log(:note(1), 60 * minute)
+    ring.log(:fault(3), 60 * minute + 1)
+    ring.log(:note(2), 60 * minute + 2)
+    if minute % 60 == 0 { ring.log(:note(50), 60 * minute + 3) }
+  }
+
+  history = ring.history()
+  expect not history.entries.has(:single(:note(99), 0)) and history.entries.size == 1 + 2 * 94
+  for hour in history.entries[1..].chunks(2) {
+    expect hour is [:folded(Fold { repeats: 60, .. }), :single(:note(50), _)]
+  }
+
+  expect "{history}".contains("""
+    History, oldest first:
+      day 0 00:01:01  fault 3 (carried forward)
+      (362 events overwritten up to here)
+      day 0 02:01:00  60 x [note 1, fault 3, note 2] until day 0 03:00:02
+      day 0 03:00:03  note 50
+    """)
+}
 
 // This gap needs both of its extra words, and so do nearly all of its multiples.
 const widest_gap: Seconds = 0x9e37_79b9

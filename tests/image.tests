@@ -1,3 +1,4 @@
+// Saving and loading a ring, and refusing an image that's damaged or forged.
 import crc
 import faultring { BadImage, History, Ring, Tally }
 import random

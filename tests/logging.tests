@@ -1,7 +1,53 @@
-// What a history has after any events, compared with the plain version and with the full log.
+// Events are kept in order, and the oldest are overwritten.
 import faultring { Event, Ring }
 import ./support/pair { Pair }
-import ./support/workload { Stamped, generate, ring_after }
+import ./support/workload { Stamped, generate, log_noise, noise, ring_after }
+
+test "a new ring has no history" {
+  history = Ring.new().history()
+  expect history.entries.is_empty() and history.overwritten == 0
+}
+
+test "events keep their order and their times when the clock is set back" {
+  var ring = Ring.new()
+  ring.log(:note(1), 0xffff_ffff)
+  ring.log(:fault(255), 3)
+  ring.log(:fault(255), 3)
+  ring.log(:cleared(255), 2)
+  expect ring.history().entries == [
+    :single(:note(1), 0xffff_ffff),
+    :single(:fault(255), 3),
+    :single(:fault(255), 3),
+    :single(:cleared(255), 2),
+  ]
+}
+
+test "a full ring overwrites its oldest events" {
+  var ring = Ring.new()
+  log_noise(edit ring, 1000)
+  history = ring.history()
+  expect history.entries.size == 758 and history.overwritten == 242
+  expect history.entries[0] == :single(:note(42), 243)
+}
+
+test "a ring holds 253 events that are a week apart" {
+  history = ring_after(noise(1000, from: 0, gap: 600_000)).history()
+  expect history.entries.size == 253 and history.overwritten == 747
+  expect history.entries.all(entry => entry is :single(_, _))
+  expect "{history}".contains("overwritten up to here)\n  day 5187 12:00:00  note 147\n")
+  expect "{history}".ends_with("\n  day 6937 12:00:00  note 199")
+}
+
+test "a fault is unresolved until it's cleared" {
+  var ring = Ring.new()
+  ring.log(:note(7), 0)
+  expect not ring.is_unresolved(7)
+  ring.log(:fault(7), 1)
+  ring.log(:cleared(8), 2)
+  expect ring.is_unresolved(7) and not ring.is_unresolved(8)
+  ring.log(:cleared(7), 3)
+  expect not ring.is_unresolved(7)
+}
 
 test "the ring agrees with a plain version" (seed: u64) {
   set_time_limit(120s)

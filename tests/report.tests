@@ -1,3 +1,4 @@
+// The text that a technician reads.
 import faultring { Entry, Fold, History, Ring, Tally, Unresolved, day_and_time }
 import ./support/workload { generate, ring_after }
 

@@ -1,4 +1,4 @@
-// Each test runs with and without a save and a load after every event.
+// Each fault is tallied, while there's room.
 import faultring { Tally }
 import ./support/restarting { RestartingRing }
 import ./support/workload { noise }

@@ -72,3 +72,10 @@ fn last_time(ring: Ring) -> Seconds {
     :folded(fold) => fold.last_time
   }
 }
+
+// All the events that a ring's history stands for.
+pub fn expanded(ring: Ring) -> List<Event> {
+  var events = List<Event>()
+  for entry in ring.history().entries { entry.expand(event => events.push(event)) }
+  events
+}
