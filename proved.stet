@@ -31,7 +31,8 @@ fn Step.apply_to(self, edit ring: Ring) {
   }
 }
 
-// The rules of NOTES.md, for any life of an appliance. truth.stet defines the terms.
+// After any events, repairs and restarts, the history is true to the full log: its latest events,
+// its first records and its tallies. truth.stet defines the terms.
 pub fn history_after(steps: [Step]) -> History {
   spec log = steps.map(step => step.logged())
   claim never panics
