@@ -1,7 +1,15 @@
 # faultring
-A two-kilobyte event log for an appliance. It folds repeating sequences into counts, and carries the first record of each unresolved fault forward, so the original cause survives months of noise. It also keeps a tally of each fault, which outlasts overwriting and clearing, until you record a repair. The two kilobytes are the ring alone, and saving or loading it takes [several more of stack](#memory).
+faultring is an event log for an appliance, such as a dishwasher, and it fits in two kilobytes. A log that small usually holds nothing but the same retry by the time that a technician reads it. This one folds repeating sequences into counts, and keeps the first record of each unresolved fault, so the original cause survives months of noise. The two kilobytes are the log alone, and saving or loading it takes [several more of stack](#memory).
 
-Add it with `stet add path/to/faultring appliance/faultring`, and then:
+## Logging events and reading them back
+The log is a *ring*, which overwrites its oldest records when it's full. You log three kinds of event to it, each with a code from 0 to 255 and a time in seconds, as a 32-bit number.
+- A *note* says that something ordinary happened, such as a retry.
+- A *fault* says that something went wrong. That fault is then *unresolved*.
+- A *clearing* says that a fault is over.
+
+A *spell* of a fault runs from when it becomes unresolved until it's cleared, however often it's logged in between. The spell's first event is the fault's *first record*. The ring also keeps a *tally* for each fault, which counts its occurrences and its spells, and outlasts overwriting and clearing.
+
+The appliance saves its ring as an *image* of 2,048 bytes, and a technician reads the *history* from that, and prints it as a *report*. To try it, run `stet add path/to/faultring appliance/faultring` in your project, and put this in src/main.stet. `stet run src/main.stet` then prints the text below it.
 
 ```stet
 import appliance/faultring { History, Ring }
@@ -31,7 +39,7 @@ History, oldest first:
   day 0 00:01:00  100,000 x [note 1, note 2] until day 69 10:40:05
 ```
 
-demo/main.stet follows a dishwasher through most of a year, with named events and a fault that's carried forward. Build and run it with `stet build demo/main.stet -o tmp/demo && tmp/demo`.
+The last line is a *fold*, which stands for all 200,000 notes. For a longer example, demo/main.stet follows a dishwasher through most of a year, with named events. Build and run it with `stet build demo/main.stet -o tmp/demo && tmp/demo`.
 
 | Call | What it does |
 |-|-|
@@ -50,20 +58,26 @@ demo/main.stet follows a dishwasher through most of a year, with named events an
 
 ## How it behaves
 - **Room.** An event takes 2 bytes if it's under 32 seconds after the last, 4 within six days, and at most 6. So the ring holds from 252 to 758 events that don't repeat.
-- **Folding.** A sequence of 1 to 8 events is folded once its whole repeats number at least two and cover at least 12 events. A fold keeps its first and last times, and shorter runs keep every time. A longer cycle, such as ten retries and then a reset, fills the ring, and only the carried records outlast it.
-- **Carrying.** When the oldest record is the first sign of an unresolved fault, it moves to one of 16 slots, until the fault is cleared. New events don't need those slots. If all are taken, the record is overwritten, and the history says that it was lost.
-- **Tallies.** There are 16 places. A spell runs from a fault's first record to its clearing. A fault without a tally takes a free place, or else that of the resolved fault whose last occurrence was earliest. If all 16 are unresolved, it tries again at its next occurrence. Either way it's remembered as seen.
-- **Partial tallies.** A tally is partial if its fault was seen before it started, or a count would have passed 4,294,967,295. The report then says "at least" and "counted from". A resolved fault can also lose its tally, so don't read a lockout from that alone. The appliance below has one that lasts.
-- **Repairs.** A repair frees its fault's place, and leaves its entries in the history. The fault is listed with "no tally", and if it comes back it's counted afresh, in a partial tally. An unresolved fault never loses its tally, and a repair doesn't clear it. So to count a fault afresh, **log `:cleared(fault)` first**, and then record the repair.
-- **Old images.** An image from before there were tallies can hold more than a ring now does. `History.read` shows all of it, as the older version did. `load` opens it too, but **can drop records that reading shows**, since the oldest make way if they no longer fit. So read or copy an old image before updated firmware saves over it. The faults that it shows count as seen, and from then on every tally is partial, and the heading says "at least". `save` writes the new format, which the older version refuses, so update the technician's reader too.
-- **Power cuts.** The package does no I/O, so you choose when to save. A half-written image is refused, so write to two places in turn. At startup, load both, keep the one with the larger `logged`, and make your next save to the *other* place, so that it can't tear your only good image. If the newer place is damaged, the appliance starts from the older, so **after a repair, or as a lockout begins, save to both,** one after the other. The appliance below does all this. To start a new history, save the new ring to both places.
+- **Folding.** A sequence of 1 to 8 events is folded once its whole repeats number at least two and cover at least 12 events. A fold keeps its first and last times, and shorter runs keep every time.
+- **Carrying.** When the oldest record is the first record of an unresolved fault, it's *carried* to one of 16 slots, and stays there until the fault is cleared. New events don't need those slots. If all are taken, the record is overwritten, and the history says that it was lost for as long as that fault is unresolved.
+- **Tallies.** There's room for 16 tallies. When they're all in use, a fault without one replaces that of the resolved fault whose last occurrence was earliest. If all 16 faults are unresolved, it gets none, and tries again at its next occurrence. Either way, the ring remembers every fault that it has seen.
+- **Partial tallies.** A tally is *partial* if its fault was seen before it started, or if a count would have passed 4,294,967,295, where it stops. The report then says "at least" and "counted from".
+- **Repairs.** Recording a repair logs a note and drops the fault's tally, which makes room for another. The fault's entries stay in the history, and it's listed with "no tally". If it comes back, it's counted afresh, in a partial tally. An unresolved fault never loses its tally, and a repair doesn't clear it. So to count a fault afresh, **log `:cleared(fault)` first**, and then record the repair.
+- **Old images.** An image that was saved before this package had tallies can hold more than a ring now does. `History.read` shows all of it, as the older version did. `load` opens it too, but **can drop records that reading shows**, since the oldest make way if they no longer fit. So read or copy an old image before updated firmware saves over it. The faults that it shows count as seen. From then on every tally is partial, and the report's count of the faults seen says "at least". `save` always writes the new format, which the older version refuses, so update the technician's reader too.
+- **Speed.** These timings are rough, and vary with the machine and from run to run. On x86-64, an event has taken 7 to 11 ns for notes that never repeat, 13 to 41 ns in a fold, and 60 to 77 ns with 255 faults coming and going. To time your own machine, build and run bench/main.stet, which logs a year of events, one a second.
 
-REVIEWS.md has the limits that reviews have found. The format is described in image/layout.stet and core/record.stet.
+The saved format is described in image/layout.stet and core/record.stet.
 
-bench/main.stet logs a year of events, one a second. On an x86-64 server an event took 7 ns for notes that never repeat, 13 to 28 ns in a fold, and about 60 ns with 255 faults coming and going.
+### Limits
+- **Clearing and repairing a fault can erase when it began, so read the history first.** The clearing removes its carried record at once, and the repair drops its tally.
+- **A fold's count is overwritten all at once.** When a fold is the oldest record, only its last repeat is left, with no sign that it had been repeating.
+- **One note an hour among retries makes a fold each hour, which can flush the history in four days.** Any event that interrupts a sequence, such as a heartbeat, ends its fold.
+- **A cycle of more than 8 events doesn't fold.** So ten retries and then a reset, over and over, fill the ring. Only the carried records and the tallies outlast that.
 
 ## In an appliance
-Copy firmware/appliance.stet, and provide its `Memory`. Log everything through it, and don't run while any fault `is_locked_out`.
+The package does no I/O, and doesn't decide when a fault is serious. firmware/appliance.stet, shown below, does both jobs for you. It saves the ring to two *places* in your EEPROM or flash, each of which holds one image. It also *locks out* at a fault's third spell, which means that the appliance should refuse to run until that fault is repaired.
+
+Copy that file, and provide its `Memory`. Log everything through it, and don't run while any fault `is_locked_out`.
 
 ```stet
 // An appliance that saves to two places, and locks out at a fault's third spell.
@@ -139,12 +153,16 @@ pub fn Appliance.repair(edit self, fault: Fault, note: u8, time: Seconds) {
 
 ### Lockouts
 A lockout begins at a fault's third spell, and never before. It lasts through any other events and restarts, until `repair` clears and repairs that fault. After that it takes three more spells.
-- **With more than 16 different faults, or after an old image, it can begin late or not at all.** The lock code of each fault that's locked out counts as one of those 16, so with all 16 in use, one lockout can delay the next. Spells that weren't saved before a power cut aren't counted either.
-- Each fault that can lock out needs a code that's set aside for it, and was never used for anything else. If you already use codes from 128 up, change `Fault`, `lock_of` and the last loop in `start_up`.
+
+A resolved fault can lose its tally, so don't read a lockout from that alone. The appliance logs a second fault, its *lock code*, which stays unresolved until the repair.
+- **With more than 16 different faults, or after an old image, a lockout can begin late or not at all.** The lock code of each fault that's locked out counts as one of those 16, so with all 16 in use, one lockout can delay the next. Spells that weren't saved before a power cut aren't counted either.
+- Each fault that can lock out needs a lock code that was never used for anything else. If you already use codes from 128 up, change `Fault`, `lock_of` and the last loop in `start_up`.
 - The technician sees a lockout as an unresolved fault, such as 152 for fault 24, which is carried like any other. Its repair logs the note twice, once for each code.
 
 ### Saving
-Call `save` as often as you choose. `repair` saves to both places by itself, and so does `raise` when it begins a lockout. Once either has returned, damage to one place can't undo it. A power cut before then leaves the last ring that was saved or the new one, but perhaps in just one place, until the next save. So if that happens in a repair, record it again.
+Call `save` as often as you choose. An image that's damaged or half written is refused whole, so the appliance saves to its two places in turn. At startup it loads both, and keeps the one with the larger `logged`. Its next save goes to the *other* place, so that a power cut can't tear the only good image. To start a new history, save a new ring to both places.
+
+If the newer image is damaged, the appliance starts from the older. So `repair` **saves to both places**, one after the other, and so does `raise` when it begins a lockout. Once either has returned, damage to one place can't undo it. A power cut before then leaves the last ring that was saved or the new one, but perhaps in just one place, until the next save. So if that happens in a repair, record it again. If you write your own saving, follow the same steps.
 
 **A place's life goes by how often it's saved to.** Writing only the bytes that changed doesn't lengthen it, since five of them change in nearly every save. Two places that are each good for 100,000 writes last for 200,000 saves, which is 139 days at one a minute, or 22 years at one an hour. So choose how often to save by your memory's rating, and don't save after every retry.
 
@@ -175,6 +193,8 @@ grep 'own frames take' tmp/calls/calls.h
 `stet release` in place of `stet build` measures the library that you ship. Add what's left out, and a margin. The header's `calls_stet_stack`, about 80 KB, has a wide one, and is what a release's checks assume.
 
 ## What's proved
+The compiler has proved the rules in this section for every input, and not just for those that a test tries.
+
 These hold for any events at any times, starting from a new ring, with any repairs and restarts in between. A restart means saving the ring and loading that same image. Loading an earlier image undoes all that came after it, even a repair. `history_after` in proved.stet compares the history with the full log of every event, in which a repair is its note. truth.stet defines the terms.
 - **Folds are exact.** After the carried records, the entries expand to exactly the latest events, in the order that they were logged. Each single event has its real time, and each fold its real first and last times. All other events are counted as overwritten.
 - **A new event is always logged.** The history has at least the last 252, however many records are carried.
@@ -189,9 +209,9 @@ These hold for any ring, even one that was loaded from a forged image. `load` re
 - `log`, `record_repair`, `tally`, `save` and `load` never use the heap. The compiler checks this in the package's own build, and not in your program.
 - `load` accepts what `save` wrote, and gives back the same entries, unresolved faults, first times, tallies, faults seen and `logged`. It refuses any image whose checksum is wrong.
 - `History.read` refuses just the images that `load` does, for the same reason. For one that `save` wrote, it gives the ring's entries, count overwritten, unresolved faults, first times, tallies and faults seen.
-- A fault keeps its tally while it's unresolved. Places are given and tallies become partial only as "How it behaves" says, and notes and clearings change no tally.
-- A repair drops a tally, and says so, just when its fault has one and is resolved. That frees a place. It changes no other tally, nor their order, nor which faults are seen or unresolved.
-- A dropped tally's counts never come back. After any further events, repairs and restarts, a tally of that fault is partial, and counts no more occurrences or spells than there have been since the repair. Whichever tally takes the place starts at 1 time in 1 spell.
+- A fault keeps its tally while it's unresolved. Tallies are replaced and become partial only as "How it behaves" says, and notes and clearings change no tally.
+- A repair drops a tally, and says so, just when its fault has one and is resolved. That makes room for another. It changes no other tally, nor their order, nor which faults are seen or unresolved.
+- A dropped tally's counts never come back. After any further events, repairs and restarts, a tally of that fault is partial, and counts no more occurrences or spells than there have been since the repair. Any new tally starts at 1 time in 1 spell.
 
 These hold for an image from before there were tallies:
 - `load` accepts it if it's undamaged and its records are consistent.
@@ -207,6 +227,7 @@ These hold for the appliance above, once it has started up:
 The proofs assume that memory doesn't run out, and that the unproved parts of Stet's libraries work as their authors say.
 
 ## What's only tested
+Tests check the following on some inputs, and no proof covers them.
 - **That repeats get folded,** so that months of them take little room. A ring that folded less would still meet the rules above. Long generated runs are compared with a plain version made of lists, and so are full rings whose fold passes 32,768 repeats and is then overwritten.
 - **That a loaded ring goes on folding** just as it would have without the restart.
 - **That damage changes the checksum.** The tests flip each bit of an image, and tear a save at each byte. A CRC-32 misses about one random change in four billion, and doesn't stop a forgery, whose history may be made up.
@@ -216,7 +237,7 @@ The proofs assume that memory doesn't run out, and that the unproved parts of St
 - **That a lockout survives restarts,** and that the next one takes three spells after the repair.
 - **That damage to one place undoes no repair or lockout,** and that a power cut at any byte of a repair's saving leaves the ring from before it or after it.
 - **That each call's stack is within its figure.** test/stack.sh measures them as above, and fails if one outgrows the table.
-- The two-place way of saving, the order of the `unresolved` and `untallied` lists, where each field is in the image, which bytes a save changes, and the size in memory.
+- Tests also check saving to two places in turn, the order of the `unresolved` and `untallied` lists, where each field is in the image, which bytes a save changes, and the size in memory.
 
 One bound is only checked at run time: `entry.event_count()` panics on a `Fold` of more than 2^56 events, which you'd have to build yourself.
 
