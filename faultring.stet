@@ -18,15 +18,11 @@ part proofs/logging, proofs/tallies
 import crc
 import ./core/carried { Carried, allowance }
 import ./core/carrying { faults_agree, standing, surviving_total }
-import ./core/detector {
-  Detector, finding_is_true, follows_after_overwriting, repeats_to_start, run_to_start,
-}
+import ./core/detector { Detector, follows_after_overwriting, repeats_to_start, run_to_start }
 import ./core/faults { Faults }
 import ./core/folding
-import ./core/item {
-  Item, ends_repeating, ends_unfolded, event_total, folds_are_apart, has_symbol, has_whole_folds,
-}
-import ./core/record { Count, Period, Record, Symbol, max_count, max_period }
+import ./core/item { Item, ends_repeating, event_total, has_symbol, has_whole_folds }
+import ./core/record { Count, Period, Symbol, max_period }
 import ./core/tallies { Counts, Tallies, place_count }
 import ./core/tape { Tape, full_size, size_follows_items, spare_words, word_count }
 

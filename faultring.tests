@@ -1,6 +1,7 @@
 // Only the tests that need what's private to the package are here. The rest are in tests/, by
 // subject.
 import bytes
+import ./core/record { Record, max_count }
 import ./tests/support/workload { log_repeats }
 
 test "a full count is followed by a new fold, and no repeat is lost" {
