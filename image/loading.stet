@@ -76,8 +76,7 @@ fn ring_in(image: [u8]) -> Ring? {
     }
   }
 
-  logged = try logged_in(image)
-  journal = try journal_in<word_count>(image, logged)
+  (journal, logged) = try journal_in<word_count>(image)
   Ring {
     detector: folding.detector_after(journal.tape),
     journal,
@@ -95,37 +94,36 @@ fn old_ring_in(image: [u8]) -> OldRing? {
     }
   }
 
-  logged = try logged_in(image)
-  OldRing { journal: try journal_in<old_word_count>(image, logged), logged }
+  (journal, logged) = try journal_in<old_word_count>(image)
+  OldRing { journal, logged }
 }
 
-// A Size goes up to 2^56. No real count passes that, and one that did might overflow later.
-fn logged_in(image: [u8]) -> Size? {
+// Returns what both versions save, which is a journal and how many events were ever logged.
+fn journal_in<n>(image: [u8]) -> (Journal<n>, Int)? {
   require image.size == image_size
-
-  Size.of(image.load_le64(logged_at))
-}
-
-// A journal can't have more events than were ever logged.
-fn journal_in<n>(image: [u8], logged: Size) -> Journal<n>? {
-  require image.size == image_size
-  claim if result is some(journal) {
-    has_journal(image, journal) and journal.surviving_count() <= logged
+  claim if result is some((journal, logged)) {
+    has_journal(image, journal)
+      and logged == image.load_le64(logged_at)
+      and journal.surviving_count() <= logged <= max_logged
   }
 
   claim every saved: Journal<n> {
-    if has_journal(image, saved) and saved.surviving_count() <= logged {
-      result is some(journal) and journal.is_same_as(saved)
+    if has_journal(image, saved)
+        and saved.surviving_count() <= image.load_le64(logged_at) <= max_logged {
+      result is some((journal, _)) and journal.is_same_as(saved)
     }
   }
 
   (start, size) = (image.load_le16(start_at), image.load_le16(size_at))
   tape = try Tape.restore(words_in<n>(image), start, size, image.load_le32(start_time_at))
   carried = try carried_in(image)
+
+  // A Size goes up to 2^56. No real count passes that, and one that did might overflow later.
+  logged = try Size.of(image.load_le64(logged_at))
   faults = Faults.restore(image[unresolved_at..carried_codes_at])
   surviving = carried.codes().size + try tape.count_events()
   if surviving > logged or not carrying.agree_on_faults(faults, carried, tape) { return none }
-  Journal { tape, faults, carried }
+  (Journal { tape, faults, carried }, logged)
 }
 
 fn words_in<n>(image: [u8]) -> [u16; n] {
